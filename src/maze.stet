@@ -1,0 +1,83 @@
+// The board, and the one rule of the game.
+import ./die { Die, Direction, Face }
+
+pub type Square = number(Face) | free
+
+// Counted from 0, at the top left corner.
+pub data Place { column: Int, row: Int }
+
+// All that matters at one moment of a game.
+pub data Position { place: Place, die: Die }
+
+// The board is square, and `rows` lists it from the top.
+pub data Maze { rows: List<List<Square>>, start: Position, home: Place }
+
+pub fn Maze.side(self) -> Size { @rows.size }
+
+// Returns none for a place that's off the board.
+pub fn Maze.square(self, place: Place) -> Square? {
+  row = try @rows.get(place.row)
+  row.get(place.column)
+}
+
+// Lists the board's places in reading order.
+pub fn Maze.places(self) -> List<Place> {
+  var places = List<Place>()
+  for row, squares in @rows {
+    for column in 0..squares.size { places.push(Place { column, row }) }
+  }
+
+  places
+}
+
+// Returns where one tip leaves the die, or none if the rules forbid it.
+pub fn Maze.tip(self, from: Position, direction: Direction) -> Position? {
+  claim every to: Position { (result == to) == is_tip(self, from, direction, to) }
+
+  place = Place {
+    column: from.place.column + direction.columns,
+    row: from.place.row + direction.rows,
+  }
+
+  square = try @square(place)
+  if square is :number(number) and number != from.die.top { return none }
+  Position { place, die: from.die.tipped(direction) }
+}
+
+// What follows is the rule in the brief's words, for the claims to judge the code by.
+
+// The die goes over one edge to the next square, and may enter a numbered square only if that
+// number is on top before the move.
+pub spec fn is_tip(maze: Maze, from: Position, direction: Direction, to: Position) -> Bool {
+  Place { column, row } = to.place
+  is_next = match direction {
+    :north => column == from.place.column and row == from.place.row - 1
+    :south => column == from.place.column and row == from.place.row + 1
+    :east => column == from.place.column + 1 and row == from.place.row
+    :west => column == from.place.column - 1 and row == from.place.row
+  }
+
+  is_next
+    and to.die == from.die.tipped(direction)
+    and 0 <= row < maze.rows.size
+    and 0 <= column < maze.rows[row].size
+    and (maze.rows[row][column] is :free or maze.rows[row][column] == :number(from.die.top))
+}
+
+pub spec fn is_move(maze: Maze, from: Position, to: Position) -> Bool {
+  is_tip(maze, from, :north, to)
+    or is_tip(maze, from, :east, to)
+    or is_tip(maze, from, :south, to)
+    or is_tip(maze, from, :west, to)
+}
+
+// Whether a player could go through these positions, from the start.
+pub spec fn is_walk(maze: Maze, walk: [Position]) -> Bool {
+  walk.size > 0
+    and walk[0] == maze.start
+    and every i in 1..walk.size { is_move(maze, walk[i - 1], walk[i]) }
+}
+
+pub spec fn is_way_home(maze: Maze, route: [Position]) -> Bool {
+  is_walk(maze, route) and route[route.size - 1].place == maze.home
+}

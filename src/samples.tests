@@ -1,0 +1,17 @@
+// Mazes for the tests, written as text.
+import ./die { Face, upright }
+import ./maze { Maze, Place, Position, Square }
+
+// Reads rows such as "*2 36", where a star is a free square. The die starts at the bottom left,
+// with 1 on top, 2 to the south and 3 to the east.
+pub fn maze_of(text: Str, home: Place) -> Maze {
+  rows = text.words().map(word => word.bytes.map(mark => square_of(mark)))
+  start = Position { place: Place { column: 0, row: rows.size - 1 }, die: upright(:right) }
+  Maze { rows, start, home }
+}
+
+fn square_of(mark: u8) -> Square {
+  if mark == '*' { :free } else { :number(Face.of(Int(mark) - '0') else panic("not a face")) }
+}
+
+pub fn at(column: Int, row: Int) -> Place { Place { column, row } }
