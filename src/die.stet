@@ -48,6 +48,20 @@ pub fn upright(hand: Hand) -> Die {
   }
 }
 
+// Returns none if no die can show these three faces at once.
+pub fn Die.hand(self) -> Hand? {
+  claim every hand: Hand { (result == hand) == is_real(self, hand) }
+
+  // Swapping a face for its opposite mirrors the die, and so does swapping two faces.
+  faces = [@top, @south, @east]
+  is_mirrored = faces.count(face => face > 3) % 2 == 1
+  match (min(@top, opposite(@top)), min(@south, opposite(@south)), min(@east, opposite(@east))) {
+    (1, 2, 3) | (2, 3, 1) | (3, 1, 2) => if is_mirrored { :left } else { :right }
+    (1, 3, 2) | (2, 1, 3) | (3, 2, 1) => if is_mirrored { :right } else { :left }
+    else => none
+  }
+}
+
 // What follows describes a die as a solid in space, for the claims to judge the code by.
 
 // The axes point east, north and up.

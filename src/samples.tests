@@ -23,3 +23,7 @@ pub fn generated_maze(marks: [Mark; 9]) -> Maze {
   text = marks.map(mark => if 1 <= mark <= 6 { "{mark}" } else { "*" })
   maze_of(text.chunks(3).map(row => row.join("")).join(" "), at(2, 0))
 }
+
+// Home needs a 2 on top, which takes a lap of the four free squares: east, north, west, south, and
+// east twice.
+pub fn lap_maze() -> Maze { maze_of("666 **6 **2", at(2, 2)) }

@@ -1,0 +1,65 @@
+// A maze with its key. Only `certify` can make one, and only a Puzzle is ever drawn.
+import ./bounds { always_pays, paid }
+import ./die { Direction, Hand, is_real }
+import ./maze { Maze, Place, Position, is_move, is_walk, is_way_home }
+import ./search
+
+pub type Puzzle {
+  pub readonly maze: Maze,
+  pub readonly hand: Hand,
+  pub readonly route: List<Position>,  // from the start to home, with both
+  pub readonly crossing: Place,        // a square that nobody can avoid coming back to
+}
+  // The key is legal, and gets the die home.
+  claim is_way_home(@maze, @route)
+  // No way home is shorter.
+  claim every other: List<Position> {
+    if is_way_home(@maze, other) { other.size >= @route.size }
+  }
+  // Every way home stands on the crossing at least twice.
+  claim every other: List<Position> {
+    if is_way_home(@maze, other) { other.count(position => position.place == @crossing) >= 2 }
+  }
+  // The key never asks for a die other than the one that the sheet names.
+  claim every position in @route { is_real(position.die, @hand) }
+
+pub fn Puzzle.moves(self) -> Int { @route.size - 1 }
+
+// Returns none if the maze can't be finished, or has no square that every way home comes back to.
+pub fn certify(maze: Maze) -> Puzzle? {
+  hand = try maze.start.die.hand()
+  route = try search.shortest_route(maze)
+  if not is_legal(maze, route) or not always_pays(maze, :everywhere, route.size) { return none }
+  proof keeps_hand(maze, route, hand)
+  for position in route {
+    crossing = position.place
+    if always_pays(maze, :only(crossing), 2) { return Puzzle { maze, hand, route, crossing } }
+  }
+
+  none
+}
+
+fn is_legal(maze: Maze, route: [Position]) -> Bool {
+  claim result == is_way_home(maze, route)
+
+  if route.first() != maze.start or route.last()?.place != maze.home { return false }
+  for i in 1..route.size {
+    invariant is_walk(maze, route[..i])
+
+    if not Direction.all.any(direction => maze.tip(route[i - 1], direction) == route[i]) {
+      return false
+    }
+  }
+
+  true
+}
+
+proof fn keeps_hand(maze: Maze, walk: [Position], hand: Hand) {
+  require is_walk(maze, walk), is_real(maze.start.die, hand)
+  claim every position in walk { is_real(position.die, hand) }
+
+  if walk.size > 1 {
+    keeps_hand(maze, walk[..walk.size - 1], hand)
+    prove is_move(maze, walk[walk.size - 2], walk[walk.size - 1])
+  }
+}

@@ -1,0 +1,28 @@
+import ./die { Die }
+import ./samples { at, lap_maze, maze_of }
+
+test "a maze that needs a lap is certified, with its shortest route" {
+  puzzle = certify(lap_maze()) else panic("refused")
+  expect puzzle.route.map(position => position.place)
+    == [at(0, 2), at(1, 2), at(1, 1), at(0, 1), at(0, 2), at(1, 2), at(2, 2)]
+  expect puzzle.moves() == 6 and puzzle.hand == :right and puzzle.crossing == at(0, 2)
+}
+
+test "a maze is refused if it can't be finished, or can be without a revisit" {
+  expect certify(maze_of("666 **6 **5", at(2, 2))) is none
+  expect certify(maze_of("666 **6 **4", at(2, 2))) is none
+}
+
+test "a maze is refused if its die can't exist" {
+  var maze = lap_maze()
+  maze.start.die = Die { top: 1, south: 6, east: 3 }
+  expect certify(maze) is none
+}
+
+test "a route isn't legal if it's empty, or any of its steps is left out" {
+  maze = lap_maze()
+  var route = search.shortest_route(maze) else panic("no route")
+  expect is_legal(maze, route) and not is_legal(maze, [])
+  _ = route.remove(each(0..7))
+  expect not is_legal(maze, route)
+}
