@@ -9,6 +9,7 @@ pub data Review {
   bypasses: Int,            // moves that get ahead without the route, or reach home some other way
   false_trails: List<Int>,  // for each fork in the route, how many moves its longest one lasts
   free_squares: Int,
+  free_pairs: Int,    // free squares that are side by side
   idle_squares: Int,  // those that the die can never enter
 }
 
@@ -36,8 +37,22 @@ pub fn review(maze: Maze) -> Review? {
     bypasses: jumps + survey.arrivals.size - 1,
     false_trails: trails.filter(depth => depth > 0),
     free_squares: maze.rows.sum(row => row.count(square => square is :free)),
+    free_pairs: free_pairs(maze),
     idle_squares: is_entered.count(entered => not entered),
   }
+}
+
+fn free_pairs(maze: Maze) -> Int {
+  var pairs = 0
+  for row, squares in maze.rows {
+    for column, square in squares {
+      if square is not :free { continue }
+      if maze.square(Place { column: column + 1, row }) is some(:free) { pairs += 1 }
+      if maze.square(Place { column, row: row + 1 }) is some(:free) { pairs += 1 }
+    }
+  }
+
+  pairs
 }
 
 fn cell(maze: Maze, place: Place) -> Int { place.row * maze.side() + place.column }

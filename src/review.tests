@@ -9,6 +9,7 @@ test "a corridor has one way home, and nothing to think about" {
     bypasses: 0,
     false_trails: [],
     free_squares: 1,
+    free_pairs: 0,
     idle_squares: 6,
   }
 }
@@ -17,6 +18,7 @@ test "a lap that can be run either way round has a bypass" {
   found = review(lap_maze()) else panic("no route")
   expect found.moves == 6 and found.revisits == 2 and found.most_visits == 2
   expect found.bypasses > 0
+  expect found.free_squares == 4 and found.free_pairs == 4
 }
 
 test "a wrong turn is measured to its end" {

@@ -1,6 +1,7 @@
 // Mazes for the tests, written as text.
 import ./die { Face, upright }
 import ./maze { Maze, Place, Position, Square }
+import ./player { Game, Turn, faces_of }
 
 // Reads rows such as "*2 36", where a star is a free square. The die starts at the bottom left,
 // with 1 on top, 2 to the south and 3 to the east.
@@ -27,3 +28,14 @@ pub fn generated_maze(marks: [Mark; 9]) -> Maze {
 // Home needs a 2 on top, which takes a lap of the four free squares: east, north, west, south, and
 // east twice.
 pub fn lap_maze() -> Maze { maze_of("666 **6 **2", at(2, 2)) }
+
+// The same position and maze, as the plain model has them.
+pub fn turn_of(position: Position) -> Turn {
+  Position { place, die } = position
+  Turn { square: (place.column, place.row), faces: faces_of(die.top, die.south, die.east) }
+}
+
+pub fn game_of(maze: Maze) -> Game {
+  board = maze.rows.map(row => row.map(square => if square is :number(n) { Int(n) } else { 0 }))
+  Game { board, start: turn_of(maze.start), home: (maze.home.column, maze.home.row) }
+}

@@ -1,0 +1,59 @@
+// A plain model of someone playing, written from SPEC.md. It calls none of the program's code.
+
+// A board has 0 for a free square. Squares are (column, row).
+pub data Game { board: List<List<Int>>, start: Turn, home: (Int, Int) }
+
+pub data Turn { square: (Int, Int), faces: Faces }
+pub data Faces { top: Int, bottom: Int, north: Int, south: Int, east: Int, west: Int }
+
+pub fn faces_of(top: Int, south: Int, east: Int) -> Faces {
+  Faces { top, bottom: 7 - top, south, north: 7 - south, east, west: 7 - east }
+}
+
+pub fn Game.choices(self, turn: Turn) -> List<Turn> {
+  (x, y) = turn.square
+  f = turn.faces
+  tips = [
+    ((x, y - 1), Faces { ..f, north: f.top, bottom: f.north, south: f.bottom, top: f.south }),
+    ((x, y + 1), Faces { ..f, south: f.top, bottom: f.south, north: f.bottom, top: f.north }),
+    ((x + 1, y), Faces { ..f, east: f.top, bottom: f.east, west: f.bottom, top: f.west }),
+    ((x - 1, y), Faces { ..f, west: f.top, bottom: f.west, east: f.bottom, top: f.east }),
+  ]
+
+  var choices = List<Turn>()
+  for (square, faces) in tips {
+    number = @board.get(square.1)?.get(square.0) else continue
+    if number == 0 or number == f.top { choices.push(Turn { square, faces }) }
+  }
+
+  choices
+}
+
+pub fn Game.fewest_moves(self) -> Int? {
+  var seen = Set.of([@start]), now: List<Turn> = [@start], moves = 0
+  while not now.is_empty() {
+    if now.any(turn => turn.square == @home) { return moves }
+    now = Set.of(now.flat_map(turn => @choices(turn))).difference(seen).keys()
+    seen.extend(now)
+    moves += 1
+  }
+
+  none
+}
+
+// Tries every walk that keeps to new squares.
+pub fn Game.can_finish_without_revisit(self) -> Bool { @goes_on_from(@start, []) }
+
+fn Game.goes_on_from(self, turn: Turn, used: [(Int, Int)]) -> Bool {
+  if used.has(turn.square) { return false }
+  turn.square == @home or @choices(turn).any(next => @goes_on_from(next, used + [turn.square]))
+}
+
+pub fn Game.is_solved_by(self, turns: [Turn]) -> Bool {
+  if turns.first() != @start or turns.last()?.square != @home { return false }
+  for i in 1..turns.size {
+    if not @choices(turns[i - 1]).has(turns[i]) { return false }
+  }
+
+  true
+}
