@@ -9,11 +9,11 @@ pub const height = 152
 
 // The top is tinted, since it's the face that the rule is about.
 pub fn draw(die: Die, top_color: Str) -> Html {
-  top = face("top", die.top, "1 0 -0.46 0.68 46 0", top_color)
-  south = face("south", die.south, "1 0 0 0.84 0 68", "#ffffff")
-  east = face("east", die.east, "0.46 -0.68 0 0.84 100 68", "#e3e7eb")
+  top = face("top", die.top, "1 0 -0.46 0.6 46 0", top_color)
+  south = face("south", die.south, "1 0 0 0.92 0 60", "#ffffff")
+  east = face("east", die.east, "0.46 -0.6 0 0.92 100 60", "#e3e7eb")
   """
-    {top}{south}{east}<path d="M0 68L46 0H146V84L100 152H0ZH100V152M100 68L146 0" fill="none" stroke="{ink}" stroke-width="4"/>
+    {top}{south}{east}<path d="M0 60L46 0H146V92L100 152H0ZH100V152M100 60L146 0" fill="none" stroke="{ink}" stroke-width="4"/>
 
     """
 }
@@ -36,8 +36,8 @@ fn pips(number: Face) -> List<(Int, Int)> {
 
   var centers = List<(Int, Int)>()
   if number % 2 == 1 { centers.push((50, 50)) }
-  if number >= 2 { centers.extend([(24, 24), (76, 76)]) }
-  if number >= 4 { centers.extend([(76, 24), (24, 76)]) }
+  if number >= 2 { centers.extend([(76, 24), (24, 76)]) }
+  if number >= 4 { centers.extend([(24, 24), (76, 76)]) }
   if number == 6 { centers.extend([(24, 50), (76, 50)]) }
   centers
 }

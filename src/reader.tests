@@ -1,5 +1,5 @@
 // Reads a page back as a player would, from what's drawn on it.
-import ./player { Faces, faces_of }
+import ./player { Faces, Game, Turn, faces_of }
 
 // Returns every die that's pictured, in order, by counting the pips on its faces.
 pub fn dice_in(page: Str) -> List<Faces> {
@@ -13,3 +13,39 @@ fn pip_counts(page: Str, face: Str) -> List<Int> {
   drawn = page.lines().filter(line => line.contains("class=\"{face}\""))
   drawn.map(line => Set.of(line.split('<').filter(tag => tag.starts_with("circle"))).size)
 }
+
+// Reads the board, and the first die that's pictured as the one to start with.
+pub fn game_in(page: Str) -> Game {
+  squares = page.lines().filter(line => line.contains(`class="square"`))
+  side = squares.size.isqrt()
+  var board = List.filled(side, List.filled(side, -1))
+  for line in squares {
+    (x, y) = square_of(line)
+    board[y][x] = if line.contains("star") { 0 } else { number(texts_in(line)[0]) }
+  }
+
+  start = squares.first_where(line => texts_in(line).has("START")) else panic("no start")
+  home = squares.first_where(line => texts_in(line).has("HOME")) else panic("no home")
+  Game {
+    board,
+    start: Turn { square: square_of(start), faces: dice_in(page)[0] },
+    home: square_of(home),
+  }
+}
+
+pub fn texts_in(page: Str) -> List<Text> {
+  tags = page.split('<').filter(tag => tag.starts_with("text "))
+  tags.filter_map(tag => tag.cut('>').1.map(text => "{text}"))
+}
+
+fn square_of(line: Str) -> (Int, Int) {
+  offsets = between(line, "translate(", ')').words().list()
+  (number(offsets[0]) / 100, number(offsets[1]) / 100)
+}
+
+fn between(text: Str, before: Str, after: u8) -> Text {
+  rest = text.cut_text(before).1 else panic("not found")
+  "{rest[..rest.find_or_end(after)]}"
+}
+
+fn number(text: Str) -> Int { text.to_int() else panic("not a number") }

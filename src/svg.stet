@@ -37,13 +37,14 @@ pub fn paragraph(x: Int, y: Int, lines: [Str], style: Style) -> Html {
 
 // Places a drawing that has units of its own, so that 100 of them take `size` of the page's.
 pub fn placed(x: Int, y: Int, size: Int, drawing: Html) -> Html {
-  scale = (F64(size) / 100.0).to_fixed(2)
   """
-    <g transform="translate({x} {y}) scale({scale})">
+    <g transform="translate({x} {y}) scale({scale(size)})">
     {drawing}</g>
 
     """
 }
+
+pub fn scale(percent: Int) -> Text { (F64(percent) / 100.0).to_fixed(2) }
 
 // Returns a whole SVG file, with its title and subtitle drawn at the top.
 pub fn page(title: Str, subtitle: Str, height: Int, parts: [Html]) -> Text {

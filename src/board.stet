@@ -1,0 +1,73 @@
+// Draws the board, in units of which a square has 100.
+import markup
+import ./maze { Maze, Place, Square }
+import ./svg { ink }
+
+const start_color = "#1b7a43"
+const home_color = "#b3261e"
+
+// The colors only help the eye, so a page still works in black and white.
+pub table tint(square: Square) -> Str {
+  :free      => "#ffffff"
+  :number(1) => "#ffd9d4"
+  :number(2) => "#ffe5bd"
+  :number(3) => "#fbf5b4"
+  :number(4) => "#d3efcd"
+  :number(5) => "#cde6fa"
+  :number(_) => "#e4d9f7"
+}
+
+// The board to play on.
+pub fn draw(maze: Maze) -> Html {
+  var parts = List<Html>()
+  for place in maze.places() {
+    square = maze.rows[place.row][place.column]
+    parts.push(cell(place, tint(square), contents(maze, place, square)))
+  }
+
+  "{parts}{frame(maze)}"
+}
+
+fn contents(maze: Maze, place: Place, square: Square) -> Html {
+  if place == maze.start.place {
+    "{mark(square, 50, 40, 50)}{caption("START", start_color)}"
+  } else if place == maze.home {
+    house: Html = "<path d='M24 70V36H14L50 9L86 36H76V70Z' fill='white' stroke='{home_color}' stroke-width='4'/>"
+    "{house}{mark(square, 50, 47, 44)}{caption("HOME", home_color)}"
+  } else {
+    mark(square, 50, 50, 60)
+  }
+}
+
+fn caption(word: Str, color: Str) -> Html {
+  "<text x='50' y='90' font-size='20' font-weight='bold' text-anchor='middle' fill='{color}'>{word}</text>"
+}
+
+fn cell(place: Place, color: Str, inside: Html) -> Html {
+  """
+    <g class="square" transform="translate({100 * place.column} {100 * place.row})"><rect width="100" height="100" fill="{color}" stroke="{ink}" stroke-width="1.5"/>{inside}</g>
+
+    """
+}
+
+// Draws a square's number or star, centered on a point.
+fn mark(square: Square, x: Int, y: Int, size: Int) -> Html {
+  match square {
+    :number(number) => "<text x='{x}' y='{y + size * 36 / 100}' font-size='{size}' font-weight='bold' text-anchor='middle' fill='{ink}'>{number}</text>"
+    :free => "<path class='star' transform='translate({x} {y}) scale({svg.scale(size)})' d='M0 -44L12 -13L45 -11L19 11L28 43L0 25L-28 43L-19 11L-45 -11L-12 -13Z' fill='#f5b82e' stroke='{ink}' stroke-width='4'/>"
+  }
+}
+
+// The board's edge, and the outlines of the start and of home.
+fn frame(maze: Maze) -> Html {
+  size = 100 * maze.side()
+  """
+    <rect width="{size}" height="{size}" fill="none" stroke="{ink}" stroke-width="4"/>
+    {outline(maze.start.place, start_color)}{outline(maze.home, home_color)}
+
+    """
+}
+
+fn outline(place: Place, color: Str) -> Html {
+  "<rect x='{100 * place.column}' y='{100 * place.row}' width='100' height='100' fill='none' stroke='{color}' stroke-width='6'/>"
+}

@@ -1,0 +1,77 @@
+// The page to play on. It's given the maze and not its Puzzle, so it can't give the route away.
+import markup
+import ./board
+import ./die { Die, Hand }
+import ./die_picture
+import ./maze { Maze }
+import ./recipe { Recipe }
+import ./svg { label, page_width, paragraph, placed }
+
+// The widest board, in millimeters, that leaves room on the page for the rules.
+pub const max_board_size = 160
+
+const board_top = 230
+
+// A square is exactly as wide as the die, so that each tip lands on the next one.
+pub fn draw(recipe: Recipe, maze: Maze, die_size: Int) -> Text {
+  square = die_size * 10
+  board_size = square * maze.side()
+  rules_top = board_top + board_size + 100
+  parts = [
+    placed((page_width - board_size) / 2, board_top, square, board.draw(maze)),
+    placed(60, rules_top, 100, starting_die(maze.start.die)),
+    placed(740, rules_top, 100, rules()),
+    placed(740, rules_top + 370, 100, required_die(recipe.hand)),
+    label(
+      page_width / 2,
+      rules_top + 580,
+      "Print at 100%. The squares fit a die of {die_size} mm.",
+      :note,
+      :middle,
+    ),
+  ]
+
+  svg.page("Roll the Die Home", recipe.description(), rules_top + 610, parts)
+}
+
+fn starting_die(die: Die) -> Html {
+  parts = [
+    label(0, 0, "Set your die on START", :heading),
+    label(235, 75, "{die.top} on top", :body, :middle),
+    placed(60, 100, 190, die_picture.draw(die, board.tint(:number(die.top)))),
+    paragraph(360, 230, ["{die.east} to your", "right"], :body),
+    label(155, 440, "{die.south} facing you", :body, :middle),
+    label(0, 505, "Your pips may slant the other way.", :note),
+  ]
+
+  "{parts}"
+}
+
+fn rules() -> Html {
+  lines = [
+    "Tip the die over one edge at a time: up, down, left or right.",
+    "It may enter a numbered square only if that number is on top",
+    "before you tip it. Stars are free, whatever is on top.",
+    "Get it HOME, which needs its number too. You'll have to come",
+    "back to some squares with the die turned differently.",
+    "If you're stuck, start again.",
+  ]
+
+  "{label(0, 0, "How to play", :heading)}{paragraph(0, 60, lines, :body)}"
+}
+
+// Pictures the corner where 1, 2 and 3 meet, which tells the two kinds of dice apart.
+fn required_die(hand: Hand) -> Html {
+  (corner, turn, other) = match hand {
+    :right => (Die { top: 1, south: 2, east: 3 }, "counterclockwise", Hand.left)
+    :left => (Die { top: 1, south: 3, east: 2 }, "clockwise", Hand.right)
+  }
+
+  lines = [
+    "You need a {hand.name}-handed die, like this one: 1, 2 and 3 run",
+    "{turn} around their corner. If yours is its mirror",
+    "image, make a sheet with --hand {other.name}.",
+  ]
+
+  "{placed(0, 0, 85, die_picture.draw(corner, "#ffffff"))}{paragraph(160, 35, lines, :note)}"
+}

@@ -1,0 +1,35 @@
+import ./generate { generate }
+import ./player { faces_of }
+import ./reader { dice_in, game_in, texts_in }
+import ./samples { game_of, lap_maze, maze_of, at }
+
+const easy = Recipe { level: :easy, side: 5, hand: :right, seed: 3 }
+
+test "the sheet shows the maze, and its die in a picture and in words" {
+  recipe = Recipe { ..easy, hand: each(Hand.all) }
+  maze = generate(recipe).maze
+  page = draw(recipe, maze, 16)
+  expect game_in(page) == game_of(maze)
+  Die { top, south, east } = maze.start.die
+  expect ["{top} on top", "{south} facing you", "{east} to your"].all(
+    text => texts_in(page).has(text)
+  )
+}
+
+test "the corner of 1, 2 and 3 is pictured and named for the hand that's needed" {
+  (hand, turn) = each((Hand.right, ">counterclockwise around"), (Hand.left, ">clockwise around"))
+  page = draw(Recipe { ..easy, hand }, lap_maze(), 16)
+  [_, corner] = dice_in(page) else panic("expected two dice")
+  expect [corner.top, corner.south, corner.east].sorted() == [1, 2, 3]
+  expect corner == if hand == :right { faces_of(1, 2, 3) } else { faces_of(1, 3, 2) }
+  expect page.contains("a {hand.name}-handed die") and page.contains(turn)
+}
+
+test "a square is as wide as the die" {
+  expect draw(easy, lap_maze(), 19).contains("translate(645 230) scale(1.90)")
+}
+
+test "the largest board fits on Letter paper, inside margins of half an inch" {
+  maze = maze_of("********** ".repeat(10), at(9, 0))
+  expect draw(easy, maze, max_board_size / 10).contains(`width="186.0mm" height="254.0mm"`)
+}
