@@ -1,0 +1,57 @@
+// These tests run the real main on a simulated machine.
+import server/scenarios { CommandResult, read_file, run_command, write_file }
+import ./reader { game_in }
+
+fn with_tool(scene: fn()) { scenarios.run(main, autostart: false, scene) }
+
+fn saved(path: Str) -> Text { read_file(path) else panic("{path} wasn't saved") }
+
+test "saves a maze that can be played from its sheet" with scenarios {
+  set_time_limit(120s)
+  with_tool(() => {
+    name = "a/b/hard-5x5-9-left"
+    expect run_command("--level hard --size 5 --seed 9 --hand left --die-size 19 --out a/b")
+      == CommandResult { stdout: "{name}-sheet.svg\n" }
+    page = saved("{name}-sheet.svg")
+    game = game_in(page)
+    expect game.board.size == 5 and game.fewest_moves() is not none
+    expect not game.can_finish_without_revisit()
+    expect page.contains("Level hard · size 5 · seed 9 · left-handed die")
+    expect page.contains("a die of 19 mm")
+  })
+}
+
+test "a maze with a random seed can be made again from its name" with scenarios {
+  set_time_limit(120s)
+  with_tool(() => {
+    paths = run_command("-l easy").stdout.lines().map(line => line.trim_prefix("./"))
+    seed = paths[0].split('-').get(2) else panic("no seed")
+    expect run_command("-l easy -s {seed} -o again").exit_code == 0
+    for path in paths { expect saved("again/{path}") == saved(path) }
+  })
+}
+
+test "a wrong option is refused" with scenarios {
+  (arguments, message) = each(
+    ("--size 4", "--size must be 5 to 10"),
+    ("--size 11", "--size must be 5 to 10"),
+    ("--seed -1", "--seed is out of range"),
+    ("--die-size 0", "--die-size must be 5 to 32"),
+    ("--size 10 --die-size 17", "doesn't fit on a page"),
+    ("--level hard --die-size 23", "doesn't fit on a page"),
+    ("--level tricky", "easy, medium"),
+  )
+
+  with_tool(() => {
+    outcome = run_command(arguments)
+    expect outcome.exit_code == 2 and outcome.stdout == "" and outcome.stderr.contains(message)
+  })
+}
+
+test "a failure to save is reported" with scenarios {
+  with_tool(() => {
+    write_file("taken", "")
+    expect run_command("-l easy -s 1 -o taken")
+      == CommandResult { exit_code: 1, stderr: "roll-home: \"taken\": it isn't a folder\n" }
+  })
+}
