@@ -1,7 +1,7 @@
 // Draws the board, in units of which a square has 100.
 import markup
 import ./maze { Maze, Place, Square }
-import ./svg { ink }
+import ./svg { faint_ink, ink }
 
 const start_color = "#1b7a43"
 const home_color = "#b3261e"
@@ -26,6 +26,45 @@ pub fn draw(maze: Maze) -> Html {
   }
 
   "{parts}{frame(maze)}"
+}
+
+// The board as a backdrop for a route, with its marks in the corners and its rows and columns
+// named.
+pub fn draw_faintly(maze: Maze) -> Html {
+  var parts = List<Html>()
+  for place in maze.places() {
+    square = maze.rows[place.row][place.column]
+    word: Html = if place == maze.start.place {
+      corner_caption("START", start_color)
+    } else if place == maze.home {
+      corner_caption("HOME", home_color)
+    } else {
+      ""
+    }
+
+    parts.push(cell(place, "#f7f8fa", "{mark(square, 88, 12, 20)}{word}"))
+  }
+
+  for i in 0..maze.side() {
+    parts.push(coordinate(100 * i + 50, -10, column_name(i)))
+    parts.push(coordinate(-16, 100 * i + 57, row_name(i)))
+  }
+
+  "{parts}{frame(maze)}"
+}
+
+// Returns a name such as C4.
+pub fn name_of(place: Place) -> Text { column_name(place.column) + row_name(place.row) }
+
+fn column_name(column: Int) -> Text { "{Char(u8(column + 'A'))}" }
+fn row_name(row: Int) -> Text { "{row + 1}" }
+
+fn coordinate(x: Int, y: Int, name: Str) -> Html {
+  "<text x='{x}' y='{y}' font-size='20' text-anchor='middle' fill='{faint_ink}'>{name}</text>"
+}
+
+fn corner_caption(word: Str, color: Str) -> Html {
+  "<text x='6' y='93' font-size='14' font-weight='bold' fill='{color}'>{word}</text>"
 }
 
 fn contents(maze: Maze, place: Place, square: Square) -> Html {

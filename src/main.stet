@@ -2,10 +2,11 @@ import cli
 import io
 import ./die { Hand }
 import ./generate { NoMazeFound, generate }
+import ./key
 import ./recipe { Level, Recipe, Side }
 import ./sheet
 
-// Makes a maze for a real die, and saves it as SVG.
+// Makes a maze for a real die, and saves its sheet and its key as SVG.
 data Options {
   level: Level = :medium,
   size: Side?,             // squares along a side, which is 5, 6 or 7 by level
@@ -47,6 +48,7 @@ fn run(options: Options) {
   // The name has the whole recipe, so one maze never replaces another.
   name = "{recipe.level.name}-{recipe.side}x{recipe.side}-{recipe.seed}-{recipe.hand.name}"
   save("{folder}/{name}-sheet.svg", sheet.draw(recipe, puzzle.maze, options.die_size))
+  save("{folder}/{name}-key.svg", key.draw(recipe, puzzle))
 }
 
 fn save(path: Path, page: Str) {

@@ -11,7 +11,7 @@ test "saves a maze that can be played from its sheet" with scenarios {
   with_tool(() => {
     name = "a/b/hard-5x5-9-left"
     expect run_command("--level hard --size 5 --seed 9 --hand left --die-size 19 --out a/b")
-      == CommandResult { stdout: "{name}-sheet.svg\n" }
+      == CommandResult { stdout: "{name}-sheet.svg\n{name}-key.svg\n" }
     page = saved("{name}-sheet.svg")
     game = game_in(page)
     expect game.board.size == 5 and game.fewest_moves() is not none

@@ -39,8 +39,13 @@ pub fn texts_in(page: Str) -> List<Text> {
 }
 
 fn square_of(line: Str) -> (Int, Int) {
+  (x, y) = offset_of(line)
+  (x / 100, y / 100)
+}
+
+fn offset_of(line: Str) -> (Int, Int) {
   offsets = between(line, "translate(", ')').words().list()
-  (number(offsets[0]) / 100, number(offsets[1]) / 100)
+  (number(offsets[0]), number(offsets[1]))
 }
 
 fn between(text: Str, before: Str, after: u8) -> Text {
@@ -49,3 +54,11 @@ fn between(text: Str, before: Str, after: u8) -> Text {
 }
 
 fn number(text: Str) -> Int { text.to_int() else panic("not a number") }
+
+// Returns where each of the key's numbered spots is, in units of which a square has 100. They're
+// listed from 0 up.
+pub fn spots_in(map: Str) -> List<(Int, Int)> {
+  spots = map.lines().filter(line => line.contains(`class="spot"`))
+  for index, line in spots { expect texts_in(line) == ["{index}"] }
+  spots.map(line => offset_of(line))
+}

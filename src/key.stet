@@ -1,0 +1,38 @@
+// The page that gives the answer.
+import markup
+import ./board
+import ./puzzle { Puzzle }
+import ./recipe { Recipe }
+import ./route_map
+import ./steps { steps_of }
+import ./svg { page_width, paragraph, placed }
+
+const map_top = 270
+const map_size = 1200
+
+pub fn draw(recipe: Recipe, puzzle: Puzzle) -> Text {
+  steps = steps_of(puzzle.route)
+  square = map_size / puzzle.maze.side()
+  parts = [
+    placed(80, map_top, square, route_map.draw(puzzle.maze, steps)),
+    placed(1330, map_top + 35, 100, legend(puzzle)),
+  ]
+
+  svg.page("Roll the Die Home: Key", recipe.description(), map_top + map_size + 40, parts)
+}
+
+fn legend(puzzle: Puzzle) -> Html {
+  lines = [
+    "There's no shorter way home,",
+    "and none that avoids coming",
+    "back to square {board.name_of(puzzle.crossing)}.",
+    "",
+    "Follow the numbered spots",
+    "from 0, at the start. Each visit",
+    "to a square has its own spot.",
+    "The color changes where the",
+    "route closes a loop.",
+  ]
+
+  "{svg.label(0, 0, "Home in {puzzle.moves()} moves", :heading)}{paragraph(0, 65, lines, :body)}"
+}
