@@ -4,11 +4,16 @@ import ./board
 import ./puzzle { Puzzle }
 import ./recipe { Recipe }
 import ./route_map
+import ./step_strip
 import ./steps { steps_of }
 import ./svg { page_width, paragraph, placed }
 
 const map_top = 270
 const map_size = 1200
+const strip_top = map_top + map_size + 40
+
+// With a printer's usual margins, this fits on both A4 and Letter.
+const page_height = 2540
 
 pub fn draw(recipe: Recipe, puzzle: Puzzle) -> Text {
   steps = steps_of(puzzle.route)
@@ -16,9 +21,10 @@ pub fn draw(recipe: Recipe, puzzle: Puzzle) -> Text {
   parts = [
     placed(80, map_top, square, route_map.draw(puzzle.maze, steps)),
     placed(1330, map_top + 35, 100, legend(puzzle)),
+    placed(20, strip_top, 100, step_strip.draw(steps, page_width - 40, page_height - strip_top)),
   ]
 
-  svg.page("Roll the Die Home: Key", recipe.description(), map_top + map_size + 40, parts)
+  svg.page("Roll the Die Home: Key", recipe.description(), page_height, parts)
 }
 
 fn legend(puzzle: Puzzle) -> Html {
@@ -32,6 +38,13 @@ fn legend(puzzle: Puzzle) -> Html {
     "to a square has its own spot.",
     "The color changes where the",
     "route closes a loop.",
+    "",
+    "Below is the die after each",
+    "move, with the way that it was",
+    "tipped and the square that it's",
+    "now on. Its top face is the",
+    "number that it may enter next.",
+    "A heavy frame marks a return.",
   ]
 
   "{svg.label(0, 0, "Home in {puzzle.moves()} moves", :heading)}{paragraph(0, 65, lines, :body)}"

@@ -62,3 +62,17 @@ pub fn spots_in(map: Str) -> List<(Int, Int)> {
   for index, line in spots { expect texts_in(line) == ["{index}"] }
   spots.map(line => offset_of(line))
 }
+
+// Returns the square that each of the key's tiles names.
+pub fn squares_named_in(key: Str) -> List<(Int, Int)> {
+  names = key.lines().filter(line => line.contains(`class="place"`)).map(line => texts_in(line)[0])
+  names.map(name => (Int(name[0]) - 'A', number(name[1..]) - 1))
+}
+
+// Returns the way that each tile's arrow points, as columns and rows.
+pub fn tips_in(key: Str) -> List<(Int, Int)> {
+  key.lines().filter(line => line.contains(`class="tip"`)).map(line => {
+    matrix = between(line, "matrix(", ')').words().list()
+    (number(matrix[0]), number(matrix[1]))
+  })
+}
