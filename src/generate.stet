@@ -1,7 +1,7 @@
 // Chooses the numbers and the free squares, by simulated annealing. The search only proposes a
 // maze, and `certify` decides whether that's a Puzzle.
 import random { Rng }
-import ./die { Direction, Hand, upright }
+import ./die { Direction, is_real, upright }
 import ./maze { Maze, Place, Position, Square }
 import ./puzzle { Puzzle, certify }
 import ./recipe { Recipe }
@@ -16,6 +16,9 @@ const changes_per_square = 2500
 const starting_heat = 240
 
 pub fn generate(recipe: Recipe) -> Puzzle {
+  // The sheet names the recipe's hand, so that has to be the die's.
+  claim if succeeds { result.hand == recipe.hand }
+
   var rng = random.new(recipe.seed)
   for _ in 0..attempts {
     maze = anneal(recipe, edit rng) else continue
@@ -28,11 +31,16 @@ pub fn generate(recipe: Recipe) -> Puzzle {
 // Changes one square at a time, and always keeps a way home. Returns the best maze on the way that
 // the recipe accepts.
 fn anneal(recipe: Recipe, edit rng: Rng) -> Maze? {
+  claim if result is some(found) { is_real(found.start.die, recipe.hand) }
+
   var maze = open_board(recipe, edit rng)
   var score = recipe.score(review(maze) else panic("an open board has no way home"))
   var best: Maze? = none, best_score = Int.min_value()
   changes = changes_per_square * recipe.side * recipe.side
   for remaining in reverse 0..changes {
+    invariant is_real(maze.start.die, recipe.hand)
+    invariant if best is some(kept) { kept.start == maze.start }
+
     place = Place { column: rng.below(recipe.side), row: rng.below(recipe.side) }
     square = if rng.below(7) == 0 { Square.free } else { any_number(edit rng) }
     if not may_change(maze, place, square) { continue }
@@ -73,13 +81,19 @@ fn any_number(edit rng: Rng) -> Square { :number(rng.between(1, 6)) }
 // A board that's free everywhere but at home. The start is toward the bottom left, near the player,
 // and home is toward the top right.
 fn open_board(recipe: Recipe, edit rng: Rng) -> Maze {
+  claim is_real(result.start.die, recipe.hand)
+
   last = recipe.side - 1
   place = Place { column: rng.below(recipe.side / 2), row: last }
   home = Place { column: last - rng.below(recipe.side / 2), row: 0 }
 
   // An even number of tips only reaches half of the ways to sit.
   var die = upright(recipe.hand)
-  for _ in 0..rng.between(20, 21) { die = die.tipped(Direction.all[rng.below(4)]) }
+  for _ in 0..rng.between(20, 21) {
+    invariant is_real(die, recipe.hand)
+
+    die = die.tipped(Direction.all[rng.below(4)])
+  }
 
   var rows = List.filled(recipe.side, List.filled(recipe.side, Square.free))
   rows[home.row][home.column] = any_number(edit rng)
