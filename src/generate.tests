@@ -1,6 +1,6 @@
-import ./die { Hand }
+import ./die { Die, Hand }
 import ./recipe { Level, Side }
-import ./samples { game_of, turn_of }
+import ./samples { game_of, maze_of, at, turn_of }
 
 fn expect_fair(recipe: Recipe) {
   puzzle = generate(recipe)
@@ -35,4 +35,13 @@ test "a seed gives the same maze again, and another seed gives another" {
   recipe = Recipe { level: :easy, side: 5, hand: :right, seed: 1 }
   expect generate(recipe).maze == generate(recipe).maze
   expect generate(recipe).maze != generate(Recipe { ..recipe, seed: 2 }).maze
+}
+
+// Printed sheets outlive the program that made them. If this has to change, their seeds will no
+// longer give their keys.
+test "a seed still gives the maze that it always has" {
+  maze = generate(Recipe { level: :easy, side: 5, hand: :left, seed: 5 }).maze
+  var printed = maze_of("65145 32*1* 2*3*2 364*3 *3641", at(3, 0))
+  printed.start.die = Die { top: 3, south: 2, east: 1 }
+  expect maze == printed
 }

@@ -1,0 +1,29 @@
+#!/bin/sh
+# Runs the built program, $PROGRAM, in an empty folder.
+set -eu
+
+# The largest maze, with the largest seed, comes out the same twice.
+seed=18446744073709551615
+for folder in first second; do
+  "$PROGRAM" --level hard --size 10 --seed $seed --out $folder > printed
+done
+diff -r first second
+
+name=second/hard-10x10-$seed-right
+printf '%s\n' $name-sheet.svg $name-key.svg | diff - printed
+test "$(grep -c 'class="square"' $name-sheet.svg)" = 100
+
+# The key has a die for the start, and one for each move.
+moves=$(sed -n 's/.*>Home in \([0-9]*\) moves<.*/\1/p' $name-key.svg)
+test "$moves" -ge 60
+test "$(grep -c 'class="top"' $name-key.svg)" = $((moves + 1))
+
+# With no options, it saves a medium maze here.
+"$PROGRAM" > printed
+test -s medium-6x6-*-right-sheet.svg
+test -s medium-6x6-*-right-key.svg
+
+code=0
+"$PROGRAM" --size 11 2> error || code=$?
+test $code = 2
+grep -q -- '--size must be 5 to 10' error
