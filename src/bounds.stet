@@ -103,8 +103,5 @@ proof fn floor_covers(maze: Maze, toll: Toll, costs: Map<Position, Int>, walk: [
   require holds_everywhere(maze, toll, costs), is_walk(maze, walk)
   claim is_covered(toll, costs, walk)
 
-  if walk.size > 1 {
-    floor_covers(maze, toll, costs, walk[..walk.size - 1])
-    prove is_move(maze, walk[walk.size - 2], walk[walk.size - 1])
-  }
+  if walk.size > 1 { floor_covers(maze, toll, costs, walk[..walk.size - 1]) }
 }

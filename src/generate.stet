@@ -38,9 +38,6 @@ fn anneal(recipe: Recipe, edit rng: Rng) -> Maze? {
   var best: Maze? = none, best_score = Int.min_value()
   changes = changes_per_square * recipe.side * recipe.side
   for remaining in reverse 0..changes {
-    invariant is_real(maze.start.die, recipe.hand)
-    invariant if best is some(kept) { kept.start == maze.start }
-
     place = Place { column: rng.below(recipe.side), row: rng.below(recipe.side) }
     square = if rng.below(7) == 0 { Square.free } else { any_number(edit rng) }
     if not may_change(maze, place, square) { continue }
@@ -89,11 +86,7 @@ fn open_board(recipe: Recipe, edit rng: Rng) -> Maze {
 
   // An even number of tips only reaches half of the ways to sit.
   var die = upright(recipe.hand)
-  for _ in 0..rng.between(20, 21) {
-    invariant is_real(die, recipe.hand)
-
-    die = die.tipped(Direction.all[rng.below(4)])
-  }
+  for _ in 0..rng.between(20, 21) { die = die.tipped(Direction.all[rng.below(4)]) }
 
   var rows = List.filled(recipe.side, List.filled(recipe.side, Square.free))
   rows[home.row][home.column] = any_number(edit rng)

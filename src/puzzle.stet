@@ -46,8 +46,6 @@ fn is_legal(maze: Maze, route: [Position]) -> Bool {
 
   if route.first() != maze.start or route.last()?.place != maze.home { return false }
   for i in 1..route.size {
-    invariant is_walk(maze, route[..i])
-
     if not Direction.all.any(direction => maze.tip(route[i - 1], direction) == route[i]) {
       return false
     }

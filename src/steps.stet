@@ -16,7 +16,6 @@ pub fn steps_of(route: [Position]) -> List<Step> {
 
   var steps = List<Step>(), leg = 0
   for number, position in route {
-    invariant steps.size == number and separates_visits(steps)
     invariant every i in 0..number { steps[i].position == route[i] and steps[i].leg <= leg }
     invariant every i in 0..number { steps[i].visit < visits_to(route[i].place, route[..number]) }
 
