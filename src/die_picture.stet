@@ -3,11 +3,7 @@ import markup
 import ./die { Die, Face }
 import ./svg { ink }
 
-// The picture's size, in units of which the die's front edge has 100.
-pub const width = 146
-pub const height = 152
-
-// The top is tinted, since it's the face that the rule is about.
+// The picture is 146 units wide and 152 high. The top is tinted, since the rule is about that face.
 pub fn draw(die: Die, top_color: Str) -> Html {
   top = face("top", die.top, "1 0 -0.46 0.6 46 0", top_color)
   south = face("south", die.south, "1 0 0 0.92 0 60", "#ffffff")
