@@ -1,17 +1,83 @@
 // Reads a page back as a player would, from what's drawn on it.
+import ./picture { Bounds, Point, Shape, bounds_of, precision, shapes_in }
 import ./player { Faces, Game, Turn, faces_of }
 
-// Returns every die that's pictured, in order, by counting the pips on its faces.
-pub fn dice_in(page: Str) -> List<Faces> {
-  tops = pip_counts(page, "top")
-  souths = pip_counts(page, "south")
-  easts = pip_counts(page, "east")
-  List.filled_by(tops.size, i => faces_of(tops[i], souths[i], easts[i]))
+// The three faces that show on a pictured die.
+pub data Cube { top: Shape, front: Shape, right: Shape }
+
+// Knows a face only by where it is. The top leans back to the right, the front hangs from its near
+// edge, and the third face joins the right edges of both.
+pub fn cubes_in(shapes: [Shape]) -> List<Cube> {
+  faces = shapes.filter(shape => shape.kind is :rect)
+  faces.filter(face => is_top_face(face)).map(top => {
+    [far_right, near_left, near_right] = top_corners(top)
+    front = only(
+      faces.filter(
+        face => face != top and face.has_corner(near_left) and face.has_corner(near_right)
+      )
+    )
+    expect near_left.is_at(Point { x: front.bounds.left, y: front.bounds.top })
+    expect near_right.is_at(Point { x: front.bounds.right, y: front.bounds.top })
+    right = only(
+      faces.filter(
+        face => face.has_corner(far_right)
+          and face.has_corner(near_right)
+          and face.has_corner(Point { x: near_right.x, y: front.bounds.bottom })
+      )
+    )
+    Cube { top, front, right }
+  })
 }
 
-fn pip_counts(page: Str, face: Str) -> List<Int> {
-  drawn = page.lines().filter(line => line.contains("class=\"{face}\""))
-  drawn.map(line => Set.of(line.split('<').filter(tag => tag.starts_with("circle"))).size)
+fn is_top_face(face: Shape) -> Bool {
+  [far_right, near_left, near_right] = top_corners(face)
+  face.has_corner(far_right)
+    and face.has_corner(near_left)
+    and near_left.x + precision < near_right.x < far_right.x - precision
+}
+
+// Returns the far right, near left and near right corners, if the face lies as a top does.
+fn top_corners(face: Shape) -> [Point; 3] {
+  Bounds { left, top, right, bottom } = face.bounds
+  near_edge = bounds_of(face.corners.filter(corner => corner.y > bottom - precision))
+  [
+    Point { x: right, y: top },
+    Point { x: left, y: bottom },
+    Point { x: near_edge.right, y: bottom },
+  ]
+}
+
+// Counts a face's pips, which have to be painted after it, in another color, and to stand clear of
+// its edges and of each other.
+pub fn pips_on(face: Shape, shapes: [Shape]) -> Int {
+  later = shapes[(shapes.find(face) else panic("not drawn"))..]
+  pips = later.filter(shape => shape.kind is :circle and face.covers(shape.center))
+  for pip in pips {
+    expect pip.attributes["fill"] != face.attributes["fill"]
+    expect pip.corners.all(corner => face.covers(corner))
+    expect pips.count(other => pip.corners.any(corner => other.covers(corner)) and other != pip)
+      == 0
+    expect pips.count(other => pip.covers(other.center)) == 1
+  }
+
+  pips.size
+}
+
+// Returns every die that's pictured, in order.
+pub fn dice_in(page: Str) -> List<Faces> {
+  shapes = shapes_in(page)
+  cubes_in(shapes).map(
+    cube => faces_of(
+      pips_on(cube.top, shapes),
+      pips_on(cube.front, shapes),
+      pips_on(cube.right, shapes),
+    )
+  )
+}
+
+pub fn only<T: Copy>(items: [T]) -> T {
+  [item] = items else panic("expected one, but found {items.size}")
+  item
 }
 
 // Reads the board, and the first die that's pictured as the one to start with.

@@ -1,6 +1,7 @@
 import ./generate { generate }
+import ./picture { shapes_in, turning }
 import ./player { faces_of }
-import ./reader { dice_in, game_in, texts_in }
+import ./reader { Cube, cubes_in, dice_in, game_in, pips_on, texts_in }
 import ./samples { game_of, lap_maze, maze_of, at }
 
 const easy = Recipe { level: :easy, side: 5, hand: :right, seed: 3 }
@@ -23,6 +24,16 @@ test "the corner of 1, 2 and 3 is pictured and named for the hand that's needed"
   expect [corner.top, corner.south, corner.east].sorted() == [1, 2, 3]
   expect corner == if hand == :right { faces_of(1, 2, 3) } else { faces_of(1, 3, 2) }
   expect page.contains("a {hand.name}-handed die") and page.contains(turn)
+}
+
+test "1, 2 and 3 run around the pictured corner the way that the sheet says" {
+  hand = each(Hand.all)
+  shapes = shapes_in(draw(Recipe { ..easy, hand }, lap_maze(), 16))
+  Cube { top, front, right } = cubes_in(shapes)[1]
+  [one, two, three] =
+    [top, front, right].sorted_by(face => pips_on(face, shapes)) else panic("expected three faces")
+  is_clockwise = turning(one.center, two.center, three.center) > 0.0
+  expect is_clockwise == (hand == :left)
 }
 
 test "a square is as wide as the die" {
