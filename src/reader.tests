@@ -1,4 +1,5 @@
-// Reads a page back as a player would, from what's drawn on it.
+// Reads a page back as a player would. A class may say what kind of thing a shape is, but what it
+// stands for comes only from where it's drawn.
 import ./picture { Bounds, Point, Shape, bounds_of, precision, shapes_in }
 import ./player { Faces, Game, Turn, faces_of }
 
@@ -64,15 +65,14 @@ pub fn pips_on(face: Shape, shapes: [Shape]) -> Int {
 }
 
 // Returns every die that's pictured, in order.
-pub fn dice_in(page: Str) -> List<Faces> {
-  shapes = shapes_in(page)
-  cubes_in(shapes).map(
-    cube => faces_of(
-      pips_on(cube.top, shapes),
-      pips_on(cube.front, shapes),
-      pips_on(cube.right, shapes),
-    )
-  )
+pub fn dice_in(page: Str) -> List<Faces> { dice_among(shapes_in(page)) }
+
+fn dice_among(shapes: [Shape]) -> List<Faces> {
+  cubes_in(shapes).map(cube => faces_on(cube, shapes))
+}
+
+fn faces_on(cube: Cube, shapes: [Shape]) -> Faces {
+  faces_of(pips_on(cube.top, shapes), pips_on(cube.front, shapes), pips_on(cube.right, shapes))
 }
 
 pub fn only<T: Copy>(items: [T]) -> T {
@@ -80,65 +80,142 @@ pub fn only<T: Copy>(items: [T]) -> T {
   item
 }
 
+pub fn texts_in(page: Str) -> List<Text> { texts_of(shapes_in(page)) }
+
+pub fn texts_of(shapes: [Shape]) -> List<Text> {
+  shapes.filter(shape => shape.kind is :text).map(shape => shape.text)
+}
+
+// Returns the shapes whose centers are on this one, itself included.
+pub fn shapes_on(ground: Shape, shapes: [Shape]) -> List<Shape> {
+  shapes.filter(shape => ground.covers(shape.center))
+}
+
+// A board's squares, in reading order.
+pub data Grid { cells: List<Shape>, side: Int, bounds: Bounds }
+
+// The squares have to be alike, and to meet with no gap.
+pub fn grid_in(shapes: [Shape]) -> Grid {
+  drawn = shapes.filter(shape => shape.kind is :rect and shape.class == "square")
+  cells = drawn.sorted_by(cell => (cell.center.y.round(), cell.center.x))
+  grid = Grid {
+    cells,
+    side: cells.size.isqrt(),
+    bounds: bounds_of(cells.flat_map(cell => cell.corners)),
+  }
+
+  expect cells.size == grid.side * grid.side
+  for i, cell in cells {
+    Bounds { left, top, right, bottom } = cell.bounds
+    expect Point { x: left, y: top }.is_at(grid.corner(i % grid.side, i / grid.side))
+    expect Point { x: right, y: bottom }.is_at(grid.corner(i % grid.side + 1, i / grid.side + 1))
+  }
+
+  grid
+}
+
+pub fn Grid.square_size(self) -> F64 { (@bounds.right - @bounds.left) / F64(@side) }
+
+fn Grid.corner(self, column: Int, row: Int) -> Point {
+  Point {
+    x: @bounds.left + F64(column) * @square_size(),
+    y: @bounds.top + F64(row) * @square_size(),
+  }
+}
+
+pub fn Grid.square_at(self, point: Point) -> (Int, Int) {
+  index = @cells.find_where(cell => cell.covers(point)) else panic("off the board")
+  (index % @side, index / @side)
+}
+
 // Reads the board, and the first die that's pictured as the one to start with.
 pub fn game_in(page: Str) -> Game {
-  squares = page.lines().filter(line => line.contains(`class="square"`))
-  side = squares.size.isqrt()
-  var board = List.filled(side, List.filled(side, -1))
-  for line in squares {
-    (x, y) = square_of(line)
-    board[y][x] = if line.contains("star") { 0 } else { number(texts_in(line)[0]) }
-  }
+  shapes = shapes_in(page)
+  grid = grid_in(shapes)
+  marks = shapes.filter(
+    shape => shape.class == "star" or shape.class == "square" and shape.text.to_int() is not none
+  )
+  numbers = grid.cells.map(cell => {
+    mark = only(shapes_on(cell, marks))
+    if mark.class == "star" { 0 } else { number(mark.text) }
+  })
 
-  start = squares.first_where(line => texts_in(line).has("START")) else panic("no start")
-  home = squares.first_where(line => texts_in(line).has("HOME")) else panic("no home")
   Game {
-    board,
-    start: Turn { square: square_of(start), faces: dice_in(page)[0] },
-    home: square_of(home),
+    board: numbers.chunks(grid.side).map(row => copy row),
+    start: Turn {
+      square: grid.square_at(text_at(shapes, "START")),
+      faces: faces_on(cubes_in(shapes)[0], shapes),
+    },
+    home: grid.square_at(text_at(shapes, "HOME")),
   }
 }
 
-pub fn texts_in(page: Str) -> List<Text> {
-  tags = page.split('<').filter(tag => tag.starts_with("text "))
-  tags.filter_map(tag => tag.cut('>').1.map(text => "{text}"))
-}
-
-fn square_of(line: Str) -> (Int, Int) {
-  (x, y) = offset_of(line)
-  (x / 100, y / 100)
-}
-
-fn offset_of(line: Str) -> (Int, Int) {
-  offsets = between(line, "translate(", ')').words().list()
-  (number(offsets[0]), number(offsets[1]))
-}
-
-fn between(text: Str, before: Str, after: u8) -> Text {
-  rest = text.cut_text(before).1 else panic("not found")
-  "{rest[..rest.find_or_end(after)]}"
+pub fn text_at(shapes: [Shape], text: Str) -> Point {
+  only(shapes.filter(shape => shape.text == text)).center
 }
 
 fn number(text: Str) -> Int { text.to_int() else panic("not a number") }
 
-// Returns where each of the key's numbered spots is, in units of which a square has 100. They're
-// listed from 0 up.
-pub fn spots_in(map: Str) -> List<(Int, Int)> {
-  spots = map.lines().filter(line => line.contains(`class="spot"`))
-  for index, line in spots { expect texts_in(line) == ["{index}"] }
-  spots.map(line => offset_of(line))
+// Finds a square such as C4, by the letter that's above the map and the number that's left of it.
+pub fn square_named(name: Str, shapes: [Shape]) -> (Int, Int) {
+  grid = grid_in(shapes)
+  above = shapes.filter(shape => shape.bounds.bottom < grid.bounds.top)
+  beside = shapes.filter(
+    shape => shape.bounds.right < grid.bounds.left and shape.center.y < grid.bounds.bottom
+  )
+  grid.square_at(Point { x: text_at(above, name[..1]).x, y: text_at(beside, name[1..]).y })
 }
 
-// Returns the square that each of the key's tiles names.
-pub fn squares_named_in(key: Str) -> List<(Int, Int)> {
-  names = key.lines().filter(line => line.contains(`class="place"`)).map(line => texts_in(line)[0])
-  names.map(name => (Int(name[0]) - 'A', number(name[1..]) - 1))
+// Returns the discs of the map's spots, by the numbers on them, from 0 up.
+pub fn spots_in(shapes: [Shape]) -> List<Shape> {
+  bottom = grid_in(shapes).bounds.bottom
+  parts = shapes.filter(shape => shape.class == "spot" and shape.center.y < bottom)
+  discs = parts.filter(shape => shape.kind is :circle)
+  List.filled_by(discs.size, i => only(discs.filter(disc => disc.covers(text_at(parts, "{i}")))))
 }
 
-// Returns the way that each tile's arrow points, as columns and rows.
-pub fn tips_in(key: Str) -> List<(Int, Int)> {
-  key.lines().filter(line => line.contains(`class="tip"`)).map(line => {
-    matrix = between(line, "matrix(", ')').words().list()
-    (number(matrix[0]), number(matrix[1]))
+pub data Arrow { tail: Point, tip: Point, color: Text }
+
+// An arrow has seven corners, and its tip is the one about which the others pair up.
+pub fn arrows_in(shapes: [Shape]) -> List<Arrow> {
+  shapes.filter(shape => shape.corners.size == 7).map(shape => {
+    tip = only([0, 1, 2, 3, 4, 5, 6].filter(i => [1, 2, 3].all(k => {
+      at = shape.corner(i)
+      (at.distance_to(shape.corner(i + k)) - at.distance_to(shape.corner(i - k))).abs() < precision
+    })))
+
+    (a, b) = (shape.corner(tip + 3), shape.corner(tip + 4))
+    tail = Point { x: (a.x + b.x) / 2.0, y: (a.y + b.y) / 2.0 }
+    Arrow { tail, tip: shape.corner(tip), color: shape.attributes["fill"] }
   })
+}
+
+// The way that an arrow points, as columns and rows.
+pub fn Arrow.heading(self) -> (Int, Int) {
+  (dx, dy) = (@tip.x - @tail.x, @tip.y - @tail.y)
+  if dx.abs() > dy.abs() {
+    (if dx > 0.0 { 1 } else { -1 }, 0)
+  } else {
+    (0, if dy > 0.0 { 1 } else { -1 })
+  }
+}
+
+// One step of the key, with all that's drawn inside its frame.
+pub data Tile { frame: Shape, shapes: List<Shape> }
+
+// Returns the tiles as they're read: from left to right, and then down.
+pub fn tiles_in(shapes: [Shape]) -> List<Tile> {
+  frames = shapes.filter(shape => shape.attributes.has("rx"))
+  frames
+    .sorted_by(frame => (frame.center.y.round(), frame.center.x))
+    .map(frame => Tile { frame, shapes: shapes_on(frame, shapes) })
+}
+
+pub fn Tile.number(self) -> Int { number(@text_of("spot")) }
+pub fn Tile.square_name(self) -> Text { @text_of("place") }
+pub fn Tile.remark(self) -> Text { @text_of("") }
+pub fn Tile.faces(self) -> Faces { only(dice_among(@shapes)) }
+
+fn Tile.text_of(self, class: Str) -> Text {
+  only(texts_of(@shapes.filter(shape => shape.class == class)))
 }

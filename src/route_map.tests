@@ -1,5 +1,6 @@
 import ./generate { generate }
-import ./reader { spots_in }
+import ./picture { shapes_in }
+import ./reader { grid_in, spots_in }
 import ./recipe { Recipe }
 import ./steps { steps_of }
 
@@ -8,15 +9,14 @@ test "each visit has a spot inside its square that touches no other" {
   puzzle = generate(Recipe { level: :hard, side: 5, hand: :right, seed: 4 })
   steps = steps_of(puzzle.route)
   expect steps.any(step => step.visits == 3)
-  spots = spots_in(draw(puzzle.maze, steps).text())
+  shapes = shapes_in(draw(puzzle.maze, steps).text())
+  grid = grid_in(shapes)
+  spots = spots_in(shapes)
   expect spots.size == puzzle.route.size
   for i, spot in spots {
-    (x, y) = spot
     place = puzzle.route[i].place
-    expect spot_radius <= x - 100 * place.column <= 100 - spot_radius
-    expect spot_radius <= y - 100 * place.row <= 100 - spot_radius
-    for (a, b) in spots[..i] {
-      expect (a - x).pow(2) + (b - y).pow(2) > (2 * spot_radius).pow(2)
-    }
+    expect spot.corners.all(corner => grid.square_at(corner) == (place.column, place.row))
+    width = spot.bounds.right - spot.bounds.left
+    for other in spots[..i] { expect spot.center.distance_to(other.center) > width }
   }
 }
