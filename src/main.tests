@@ -1,10 +1,20 @@
 // These tests run the real main on a simulated machine.
 import server/scenarios { CommandResult, read_file, run_command, write_file }
-import ./reader { game_in }
+import ./answer { expect_key_solves }
+import ./reader { game_in, only, texts_in }
 
 fn with_tool(scene: fn()) { scenarios.run(main, autostart: false, scene) }
 
 fn saved(path: Str) -> Text { read_file(path) else panic("{path} wasn't saved") }
+
+// Runs the command, and returns its sheet and its key.
+fn saved_pages(options: Str) -> [Text; 2] {
+  outcome = run_command(options)
+  [first, second] =
+    outcome.stdout.lines().map(line => line.trim_prefix("./")) else panic("expected two files")
+  expect outcome.exit_code == 0 and first.ends_with("-sheet.svg") and second.ends_with("-key.svg")
+  [saved(first), saved(second)]
+}
 
 test "saves a maze that can be played from its sheet" with scenarios {
   set_time_limit(120s)
@@ -18,6 +28,29 @@ test "saves a maze that can be played from its sheet" with scenarios {
     expect not game.can_finish_without_revisit()
     expect page.contains("Level hard · size 5 · seed 9 · left-handed die")
     expect page.contains("a die of 19 mm")
+  })
+}
+
+test "the key that's saved solves the sheet that's saved with it" with scenarios {
+  set_time_limit(120s)
+  options = each("-l easy", "-l medium --size 5 --hand left", "-l hard --size 5 -s 9 --die-size 32")
+  with_tool(() => {
+    [sheet_page, key_page] = saved_pages(options)
+    expect_key_solves(sheet_page, key_page)
+  })
+}
+
+test "each page says all that it takes to make both again" with scenarios {
+  set_time_limit(120s)
+  with_tool(() => {
+    pages = saved_pages("-l easy --size 6 --hand left")
+    for page in pages {
+      subtitle = only(texts_in(page).filter(text => text.starts_with("Level ")))
+      ["Level", level, _, "size", size, _, "seed", seed, _, hand, "die"] =
+        subtitle.words().list() else panic("can't read {subtitle}")
+      options = "-l {level} --size {size} -s {seed} --hand {hand.trim_suffix("-handed")} -o again"
+      expect saved_pages(options) == pages
+    }
   })
 }
 

@@ -49,6 +49,23 @@ fn Game.goes_on_from(self, turn: Turn, used: [(Int, Int)]) -> Bool {
   turn.square == @home or @choices(turn).any(next => @goes_on_from(next, used + [turn.square]))
 }
 
+// Tries every walk that stands on this square once at most.
+pub fn Game.can_finish_without_returning_to(self, square: (Int, Int)) -> Bool {
+  var pending: List<(Turn, Bool)> = [(@start, @start.square == square)], seen = Set.of(pending)
+  while pending.pop() is some((turn, has_been)) {
+    if turn.square == @home { return true }
+    for next in @choices(turn) {
+      if has_been and next.square == square { continue }
+      state = (next, has_been or next.square == square)
+      if seen.has(state) { continue }
+      seen.add(state)
+      pending.push(state)
+    }
+  }
+
+  false
+}
+
 pub fn Game.is_solved_by(self, turns: [Turn]) -> Bool {
   if turns.first() != @start or turns.last()?.square != @home { return false }
   for i in 1..turns.size {

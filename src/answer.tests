@@ -1,0 +1,79 @@
+// Checks a key against its sheet, from the two pages alone.
+import ./picture { Shape, shapes_in }
+import ./player { Game, Turn }
+import ./reader {
+  Tile, arrows_in, game_in, grid_in, only, spots_in, square_named, texts_of, tiles_in,
+}
+
+pub fn expect_key_solves(sheet: Str, key: Str) {
+  game = game_in(sheet)
+  expect game_in(key) == game
+
+  shapes = shapes_in(key)
+  tiles = tiles_in(shapes)
+  squares = tiles.map(tile => square_named(tile.square_name(), shapes))
+  expect game.is_solved_by(List.filled_by(tiles.size, i => Turn {
+    square: squares[i],
+    faces: tiles[i].faces(),
+  }))
+
+  expect game.fewest_moves() == tiles.size - 1
+
+  expect_tiles_follow(squares, tiles)
+  expect_map_follows(squares, shapes)
+  expect_true_legend(game, shapes)
+}
+
+fn expect_tiles_follow(squares: [(Int, Int)], tiles: [Tile]) {
+  for i, tile in tiles {
+    expect tile.number() == i
+    headings = arrows_in(tile.shapes).map(arrow => arrow.heading())
+    if i == 0 {
+      expect headings.is_empty()
+    } else {
+      expect headings == [(squares[i].0 - squares[i - 1].0, squares[i].1 - squares[i - 1].1)]
+    }
+
+    visits = squares.count(square => square == squares[i])
+    visit = squares[..i].count(square => square == squares[i]) + 1
+    expect tile.remark() == if visits == 1 { "" } else { "visit {visit} of {visits}" }
+
+    // "A heavy frame marks a return."
+    expect (weight(tile) > weight(tiles[0])) == (visit > 1)
+  }
+}
+
+fn weight(tile: Tile) -> F64 {
+  tile.frame.attributes["stroke-width"].to_float() else panic("no width")
+}
+
+fn expect_map_follows(squares: [(Int, Int)], shapes: [Shape]) {
+  grid = grid_in(shapes)
+  spots = spots_in(shapes)
+  expect spots.map(spot => grid.square_at(spot.center)) == squares
+
+  // One arrow leaves each spot but the last, and its tip touches the next.
+  arrows = arrows_in(shapes.filter(shape => shape.center.y < grid.bounds.bottom))
+  expect arrows.size == spots.size - 1
+  var leg: List<(Int, Int)> = [squares[0]]
+  for i in 1..spots.size {
+    arrow = only(arrows.filter(arrow => arrow.tail.is_at(spots[i - 1].center)))
+    radius = spots[i].bounds.right - spots[i].center.x
+    expect (arrow.tip.distance_to(spots[i].center) - radius).abs() < radius / 20.0
+    expect arrow.tail.distance_to(arrow.tip) < arrow.tail.distance_to(spots[i].center)
+    expect arrow.color == spots[i].attributes["fill"]
+
+    // "The color changes where the route closes a loop."
+    closes_loop = leg.has(squares[i])
+    expect (arrow.color != spots[i - 1].attributes["fill"]) == closes_loop
+    if closes_loop { leg.clear() }
+    leg.push(squares[i])
+  }
+}
+
+fn expect_true_legend(game: Game, shapes: [Shape]) {
+  texts = texts_of(shapes)
+  expect texts.has("Home in {game.fewest_moves() else panic("no way home")} moves")
+  name = only(texts.filter_map(text => text.strip_prefix("back to square ")?.strip_suffix(".")))
+  expect not game.can_finish_without_returning_to(square_named(name, shapes))
+}
