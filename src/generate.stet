@@ -15,7 +15,8 @@ const changes_per_square = 2500
 // The most points that one change may lose, when an attempt begins. It falls to none at the end.
 const starting_heat = 240
 
-pub fn generate(recipe: Recipe) -> Puzzle {
+// It uses no port, so nothing but the recipe can decide which maze this is.
+pub fn generate(recipe: Recipe) -> Puzzle uses nothing {
   // The sheet names the recipe's hand, so that has to be the die's.
   claim if succeeds { result.hand == recipe.hand }
 

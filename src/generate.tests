@@ -1,6 +1,7 @@
-import ./die { Die, Hand }
+import ./die { Hand }
+import ./printed { every_side, printed }
 import ./recipe { Level, Side }
-import ./samples { game_of, maze_of, at, turn_of }
+import ./samples { game_of, turn_of }
 
 fn expect_fair(recipe: Recipe) {
   puzzle = generate(recipe)
@@ -37,11 +38,22 @@ test "a seed gives the same maze again, and another seed gives another" {
   expect generate(recipe).maze != generate(Recipe { ..recipe, seed: 2 }).maze
 }
 
-// Printed sheets outlive the program that made them. If this has to change, their seeds will no
-// longer give their keys.
-test "a seed still gives the maze that it always has" {
-  maze = generate(Recipe { level: :easy, side: 5, hand: :left, seed: 5 }).maze
-  var printed = maze_of("65145 32*1* 2*3*2 364*3 *3641", at(3, 0))
-  printed.start.die = Die { top: 3, south: 2, east: 1 }
-  expect maze == printed
+fn expect_as_printed(level: Level) {
+  (recipe, maze) = printed(level, each(every_side()))
+  expect generate(recipe).maze == maze
+}
+
+test "an easy seed still gives the maze that it always has" {
+  set_time_limit(120s)
+  expect_as_printed(:easy)
+}
+
+test "a medium seed still gives the maze that it always has" {
+  set_time_limit(120s)
+  expect_as_printed(:medium)
+}
+
+test "a hard seed still gives the maze that it always has" {
+  set_time_limit(120s)
+  expect_as_printed(:hard)
 }
