@@ -3,15 +3,37 @@ import ./printed { every_side, printed }
 import ./recipe { Level, Side }
 import ./samples { game_of, turn_of }
 
-fn expect_fair(recipe: Recipe) {
-  puzzle = generate(recipe)
+fn expect_fair(recipe: Recipe) { expect_keeps_rules(recipe, generate(recipe)) }
+
+// The rules in NOTES.md, with its own numbers, as the plain model finds them.
+fn expect_keeps_rules(recipe: Recipe, puzzle: Puzzle) {
   game = game_of(puzzle.maze)
-  expect game.is_solved_by(puzzle.route.map(position => turn_of(position)))
-  expect game.fewest_moves() == puzzle.moves()
+  route = puzzle.route.map(position => turn_of(position))
+  expect game.is_solved_by(route) and game.fewest_moves() == puzzle.moves()
   expect not game.can_finish_without_revisit()
-  expect puzzle.hand == recipe.hand and puzzle.maze.side() == recipe.side
-  expect puzzle.maze.square(puzzle.maze.start.place) is some(:free)
-  expect puzzle.maze.square(puzzle.maze.home) is some(:number(_))
+  expect game.has_no_way_but(route)
+  expect puzzle.hand == recipe.hand
+
+  side = recipe.side
+  expect game.board.size == side and game.board.all(row => row.size == side)
+  (start, home) = (game.start.square, game.home)
+  expect start.1 == side - 1 and 2 * (start.0 + 1) <= side and game.board[start.1][start.0] == 0
+  expect home.1 == 0 and 2 * home.0 >= side and game.board[home.1][home.0] != 0
+
+  (moves_per_side, revisit_percent) = match recipe.level {
+    :easy => (3, 15)
+    :medium => (5, 25)
+    :hard => (7, 33)
+  }
+
+  target = moves_per_side * side
+  squares = route.map(turn => turn.square)
+  expect 6 * target <= 7 * (route.size - 1) <= 8 * target
+  expect squares.size - Set.of(squares).size >= target * revisit_percent / 100
+  expect squares.all(square => squares.count(other => other == square) <= 3)
+  expect game.false_trails(route).count(moves => moves >= 2) >= target / 5
+  expect 5 * (game.board.sum(row => row.count(number => number == 0)) - 1) <= side * side
+  expect 8 * game.squares_never_entered() <= side * side
 }
 
 test "a player finds the key legal and shortest, and can't avoid a revisit" {
@@ -38,9 +60,23 @@ test "a seed gives the same maze again, and another seed gives another" {
   expect generate(recipe).maze != generate(Recipe { ..recipe, seed: 2 }).maze
 }
 
+test "any seed gives a maze that keeps the rules" (level: Level, hand: Hand, seed: u64) {
+  set_time_limit(120s)
+  expect_fair(Recipe { level, side: 5, hand, seed })
+}
+
+test "the other hand gives a different maze, and not a mirror image" {
+  (recipe, maze) = printed(:easy, 5)
+  other = generate(Recipe { ..recipe, hand: :right }).maze
+  expect recipe.hand == :left
+  expect other.rows != maze.rows and other.rows != maze.rows.map(row => row.reversed())
+}
+
 fn expect_as_printed(level: Level) {
   (recipe, maze) = printed(level, each(every_side()))
-  expect generate(recipe).maze == maze
+  puzzle = generate(recipe)
+  expect puzzle.maze == maze
+  expect_keeps_rules(recipe, puzzle)
 }
 
 test "an easy seed still gives the maze that it always has" {

@@ -74,3 +74,44 @@ pub fn Game.is_solved_by(self, turns: [Turn]) -> Bool {
 
   true
 }
+
+// Spreads out from a turn a move at a time, around those in `seen`, and adds what it reaches to
+// them. The game ends at home. Returns how many moves the farthest takes.
+fn Game.spread(self, from: Turn, edit seen: Set<Turn>) -> Int {
+  var now: List<Turn> = [from], moves = 0
+  seen.add(from)
+  loop {
+    next = now.filter(turn => turn.square != @home).flat_map(turn => @choices(turn))
+    now = Set.of(next).difference(seen).keys()
+    if now.is_empty() { return moves }
+    seen.extend(now)
+    moves += 1
+  }
+}
+
+// Whether every way home goes through all of these turns, in order. It does if nothing that comes
+// after one of them can be reached without it.
+pub fn Game.has_no_way_but(self, route: [Turn]) -> Bool {
+  for i in 1..route.size {
+    var seen = Set.of([route[i]])
+    _ = @spread(@start, edit seen)
+    _ = seen.swap_remove(route[i])
+    if seen.any(turn => turn.square == @home or route[i..].has(turn)) { return false }
+  }
+
+  true
+}
+
+// For each step where a player can stray from the route, how many moves they can go on finding
+// something that no earlier step leads to.
+pub fn Game.false_trails(self, route: [Turn]) -> List<Int> {
+  var seen = Set.of(route), trails = List<Int>()
+  for turn in route { trails.push(@spread(turn, edit seen)) }
+  trails.filter(moves => moves > 0)
+}
+
+pub fn Game.squares_never_entered(self) -> Int {
+  var seen = Set<Turn>()
+  _ = @spread(@start, edit seen)
+  @board.sum(row => row.size) - Set.of(seen.map(turn => turn.square)).size
+}

@@ -1,5 +1,8 @@
 import ./bounds
-import ./samples { Mark, at, generated_maze, lap_maze, maze_of }
+import ./die { Face }
+import ./printed { printed }
+import ./recipe { Level }
+import ./samples { Mark, at, game_of, generated_maze, lap_maze, maze_of, turn_of }
 
 test "a corridor has one way home, and nothing to think about" {
   expect review(maze_of("666 666 *14", at(2, 2))) == Review {
@@ -34,5 +37,55 @@ test "with no bypass, every way home makes all of the route's visits" (marks: [M
   if review(maze)?.bypasses != 0 { return }
   for place in maze.places() {
     expect bounds.always_pays(maze, :only(place), route.count(step => step.place == place))
+  }
+}
+
+fn expect_agrees_with_player(maze: Maze) {
+  game = game_of(maze)
+  expect review(maze)?.moves == game.fewest_moves()
+  found = review(maze) else return
+  route = (search.shortest_route(maze) else panic("no route")).map(position => turn_of(position))
+  squares = route.map(turn => turn.square)
+  expect found.revisits == squares.size - Set.of(squares).size
+  expect found.most_visits == squares.map(square => squares.count(other => other == square)).max()
+  expect found.free_squares == game.board.sum(row => row.count(number => number == 0))
+  expect found.idle_squares == game.squares_never_entered()
+  if found.bypasses == 0 {
+    expect game.has_no_way_but(route)
+    expect found.false_trails == game.false_trails(route)
+  }
+}
+
+// So the search is stricter than the rule of one solution needs.
+test "a false trail that joins a later one is a bypass, even if neither gets home" {
+  maze = maze_of("112 **6 ***", at(2, 0))
+  survey = search.explore(maze)
+  route = survey.route() else panic("no route")
+  branches = branches_of(survey, route)
+  jumps = survey.links.filter(link => branches[link.to].fork > branches[link.from].fork)
+  expect not jumps.is_empty() and jumps.all(link => not route.has(link.to))
+  expect review(maze)?.bypasses == jumps.size
+  expect game_of(maze).has_no_way_but(route.map(index => turn_of(survey.reached[index].position)))
+}
+
+test "a small maze is measured as a player would find it" (marks: [Mark; 9]) {
+  expect_agrees_with_player(generated_maze(marks))
+}
+
+// These are the mazes that the search has to tell from good ones.
+test "so is a printed maze with any one square changed" {
+  set_time_limit(120s)
+  (_, maze) = printed(each(Level.all), 5)
+  for place in maze.places() {
+    for number in 0..=6 {
+      var changed = copy maze
+      changed.rows[place.row][place.column] = if Face.of(number) is some(face) {
+        :number(face)
+      } else {
+        :free
+      }
+
+      expect_agrees_with_player(changed)
+    }
   }
 }
