@@ -1,6 +1,8 @@
 import ./answer { expect_key_solves }
 import ./die { Hand }
 import ./generate { generate }
+import ./layout { expect_printable }
+import ./printed { every_side, printed }
 import ./puzzle { certify }
 import ./reader { texts_in }
 import ./recipe { Level }
@@ -26,4 +28,12 @@ test "someone with only the two pages gets home by the key, in the fewest moves"
   recipe = Recipe { level, side: level.usual_side, hand: each(Hand.all), seed: 11 }
   puzzle = generate(recipe)
   expect_key_solves(sheet.draw(recipe, puzzle.maze, 16), draw(recipe, puzzle))
+}
+
+test "at every level and size, the key solves its sheet and can all be seen" {
+  set_time_limit(120s)
+  (recipe, maze) = printed(each(Level.all), each(every_side()))
+  page = draw(recipe, certify(maze) else panic("refused"))
+  expect_key_solves(sheet.draw(recipe, maze, 16), page)
+  expect_printable(page)
 }

@@ -40,6 +40,35 @@ pub fn bounds_of(points: [Point]) -> Bounds {
   bounds
 }
 
+pub fn Bounds.holds(self, other: Bounds) -> Bool {
+  @left - precision < other.left
+    and other.right < @right + precision
+    and @top - precision < other.top
+    and other.bottom < @bottom + precision
+}
+
+// Two that only touch don't overlap.
+pub fn Bounds.overlaps(self, other: Bounds) -> Bool {
+  max(@left, other.left) + precision < min(@right, other.right)
+    and max(@top, other.top) + precision < min(@bottom, other.bottom)
+}
+
+// A page's edges, and how many of its units are printed in a millimeter.
+pub data Paper { bounds: Bounds, units_per_mm: F64 }
+
+pub fn paper_of(svg: Str) -> Paper {
+  attributes = attributes_in(svg.cut('>').0)
+  [left, top, width, height] = numbers_in(attributes["viewBox"]) else panic("no view box")
+  [across, down] = ["width", "height"].map(
+    name => numbers_in(attributes[name].strip_suffix("mm") else panic("not in mm"))[0]
+  ) else panic("no size")
+  expect (width / across * down - height).abs() < precision
+  Paper {
+    bounds: Bounds { left, top, right: left + width, bottom: top + height },
+    units_per_mm: width / across,
+  }
+}
+
 pub type Kind = rect | circle | path | text
 
 pub data Shape {

@@ -1,7 +1,9 @@
 import ./generate { generate }
-import ./picture { shapes_in, turning }
+import ./layout { expect_printable }
+import ./picture { paper_of, shapes_in, turning }
 import ./player { faces_of }
-import ./reader { Cube, cubes_in, dice_in, game_in, pips_on, texts_in }
+import ./printed { every_side, printed }
+import ./reader { Cube, cubes_in, dice_in, game_in, grid_in, pips_on, texts_in }
 import ./samples { game_of, lap_maze, maze_of, at }
 
 const easy = Recipe { level: :easy, side: 5, hand: :right, seed: 3 }
@@ -43,4 +45,16 @@ test "a square is as wide as the die" {
 test "the largest board fits on Letter paper, inside margins of half an inch" {
   maze = maze_of("********** ".repeat(10), at(9, 0))
   expect draw(easy, maze, max_board_size / 10).contains(`width="186.0mm" height="254.0mm"`)
+}
+
+test "with any die that fits, the same maze is printed whole, and at the die's size" {
+  set_time_limit(120s)
+  (recipe, maze) = printed(:medium, each(every_side()))
+  for die_size in 5..=160 / recipe.side {
+    page = draw(recipe, maze, die_size)
+    expect_printable(page)
+    expect game_in(page) == game_of(maze)
+    millimeters = grid_in(shapes_in(page)).square_size() / paper_of(page).units_per_mm
+    expect (millimeters - F64(die_size)).abs() < 0.001
+  }
 }
