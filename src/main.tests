@@ -1,7 +1,9 @@
 // These tests run the real main on a simulated machine.
 import server/scenarios { CommandResult, read_file, run_command, write_file }
 import ./answer { expect_key_solves }
+import ./printed { printed }
 import ./reader { game_in, only, texts_in }
+import ./samples { game_of }
 
 fn with_tool(scene: fn()) { scenarios.run(main, autostart: false, scene) }
 
@@ -59,8 +61,34 @@ test "a maze with a random seed can be made again from its name" with scenarios 
   with_tool(() => {
     paths = run_command("-l easy").stdout.lines().map(line => line.trim_prefix("./"))
     seed = paths[0].split('-').get(2) else panic("no seed")
+    expect (seed.to_int() else panic("not a number")) < 1_000_000
     expect run_command("-l easy -s {seed} -o again").exit_code == 0
     for path in paths { expect saved("again/{path}") == saved(path) }
+  })
+}
+
+test "two runs with no seed make different mazes" with scenarios {
+  with_tool(() => {
+    expect game_in(saved_pages("-l easy")[0]) != game_in(saved_pages("-l easy")[0])
+  })
+}
+
+test "another die size replaces the sheet, with the same maze and the same key" with scenarios {
+  with_tool(() => {
+    [small, first_key] = saved_pages("-l easy -s 5")
+    [large, second_key] = saved_pages("-l easy -s 5 --die-size 32")
+    expect small.contains("a die of 16 mm") and large.contains("a die of 32 mm")
+    expect game_in(large) == game_in(small) and second_key == first_key
+    expect saved("easy-5x5-5-right-sheet.svg") == large
+  })
+}
+
+test "each level's usual size gives the maze that was printed" with scenarios {
+  set_time_limit(120s)
+  (recipe, maze) = each(printed(:easy, 5), printed(:medium, 6), printed(:hard, 7))
+  with_tool(() => {
+    pages = saved_pages("-l {recipe.level.name} -s {recipe.seed} --hand {recipe.hand.name}")
+    expect game_in(pages[0]) == game_of(maze)
   })
 }
 
@@ -86,5 +114,14 @@ test "a failure to save is reported" with scenarios {
     write_file("taken", "")
     expect run_command("-l easy -s 1 -o taken")
       == CommandResult { exit_code: 1, stderr: "roll-home: \"taken\": it isn't a folder\n" }
+  })
+}
+
+test "a key that can't be saved is reported, after its sheet" with scenarios {
+  with_tool(() => {
+    write_file("out/easy-5x5-1-right-key.svg/taken", "")
+    outcome = run_command("-l easy -s 1 -o out")
+    expect outcome.exit_code == 1 and outcome.stdout == "out/easy-5x5-1-right-sheet.svg\n"
+    expect outcome.stderr.contains("easy-5x5-1-right-key.svg")
   })
 }

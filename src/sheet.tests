@@ -1,9 +1,11 @@
 import ./generate { generate }
 import ./layout { expect_printable }
+import ./maze { Square }
 import ./picture { paper_of, shapes_in, turning }
 import ./player { faces_of }
 import ./printed { every_side, printed }
-import ./reader { Cube, cubes_in, dice_in, game_in, grid_in, pips_on, texts_in }
+import ./recipe { Level }
+import ./reader { Cube, cubes_in, dice_in, game_in, grid_in, pips_on, shapes_on, text_at, texts_in }
 import ./samples { game_of, lap_maze, maze_of, at }
 
 const easy = Recipe { level: :easy, side: 5, hand: :right, seed: 3 }
@@ -57,4 +59,60 @@ test "with any die that fits, the same maze is printed whole, and at the die's s
     millimeters = grid_in(shapes_in(page)).square_size() / paper_of(page).units_per_mm
     expect (millimeters - F64(die_size)).abs() < 0.001
   }
+}
+
+// Each line of the file is what it would be on a board of only one kind of square, which has no
+// such route.
+test "nothing on the sheet depends on the route" {
+  (recipe, maze) = printed(each(Level.all), 5)
+  lines = lines_of(recipe, maze)
+  var places = maze.places().reversed()
+  for i, line in lines {
+    square = if line.contains(`class="square"`) {
+      maze.square(places.pop() else panic("too many squares")) else panic("off the board")
+    } else {
+      Square.free
+    }
+
+    plain = lines_of(recipe, Maze { ..maze, rows: List.filled(5, List.filled(5, square)) })
+    expect plain.size == lines.size and plain[i] == line
+  }
+
+  expect places.is_empty()
+}
+
+fn lines_of(recipe: Recipe, maze: Maze) -> List<Text> {
+  draw(recipe, maze, 16).lines().map(line => "{line}")
+}
+
+test "the words about the starting die stand by the faces that they name" {
+  shapes = shapes_in(draw(easy, lap_maze(), 16))
+  Cube { top, front, right } = cubes_in(shapes)[0]
+  expect text_at(shapes, "1 on top").y < top.bounds.top
+  expect text_at(shapes, "2 facing you").y > front.bounds.bottom
+  expect text_at(shapes, "3 to your").x > right.bounds.right
+  expect text_at(shapes, "Set your die on START").y < top.bounds.top
+}
+
+test "the sheet gives the rule that the key follows, and the option for the other hand" {
+  (hand, other) = each((Hand.right, "left"), (Hand.left, "right"))
+  words = texts_in(draw(Recipe { ..easy, hand }, lap_maze(), 16)).join(" ")
+  expect words.contains("only if that number is on top before you tip it. Stars are free")
+  expect words.contains("make a sheet with --hand {other}.")
+}
+
+test "the start and home are the only squares with an outline, in the color of their word" {
+  (recipe, maze) = printed(:hard, 7)
+  shapes = shapes_in(draw(recipe, maze, 16))
+  grid = grid_in(shapes)
+  outlines = shapes.filter(
+    shape => shape.class != "square" and grid.cells.any(cell => cell.bounds == shape.bounds)
+  )
+  expect outlines.map(
+    outline => shapes_on(outline, shapes)
+      .filter(
+        shape => shape.kind is :text and shape.attributes["fill"] == outline.attributes["stroke"]
+      )
+      .map(shape => shape.text)
+  ) == [["START"], ["HOME"]]
 }
