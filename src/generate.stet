@@ -6,6 +6,7 @@ import ./maze { Maze, Place, Position, Square }
 import ./puzzle { Puzzle, certify }
 import ./recipe { Recipe }
 import ./review { review }
+import ./rules { is_laid_out }
 
 pub type NoMazeFound {}
 
@@ -19,6 +20,7 @@ const starting_heat = 240
 pub fn generate(recipe: Recipe) -> Puzzle uses nothing {
   // The sheet names the recipe's hand, so that has to be the die's.
   claim if succeeds { result.hand == recipe.hand }
+  claim if succeeds { is_laid_out(result.maze, recipe.side) }
 
   var rng = random.new(recipe.seed)
   for _ in 0..attempts {
@@ -33,12 +35,16 @@ pub fn generate(recipe: Recipe) -> Puzzle uses nothing {
 // the recipe accepts.
 fn anneal(recipe: Recipe, edit rng: Rng) -> Maze? {
   claim if result is some(found) { is_real(found.start.die, recipe.hand) }
+  claim if result is some(found) { is_laid_out(found, recipe.side) }
 
   var maze = open_board(recipe, edit rng)
   var score = recipe.score(review(maze) else panic("an open board has no way home"))
   var best: Maze? = none, best_score = Int.min_value()
   changes = changes_per_square * recipe.side * recipe.side
   for remaining in reverse 0..changes {
+    invariant is_laid_out(maze, recipe.side)
+    invariant if best is some(kept) { is_laid_out(kept, recipe.side) }
+
     place = Place { column: rng.below(recipe.side), row: rng.below(recipe.side) }
     square = if rng.below(7) == 0 { Square.free } else { any_number(edit rng) }
     if not may_change(maze, place, square) { continue }
@@ -80,6 +86,7 @@ fn any_number(edit rng: Rng) -> Square { :number(rng.between(1, 6)) }
 // and home is toward the top right.
 fn open_board(recipe: Recipe, edit rng: Rng) -> Maze {
   claim is_real(result.start.die, recipe.hand)
+  claim is_laid_out(result, recipe.side)
 
   last = recipe.side - 1
   place = Place { column: rng.below(recipe.side / 2), row: last }
