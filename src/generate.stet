@@ -6,7 +6,7 @@ import ./maze { Maze, Place, Position, Square }
 import ./puzzle { Puzzle, certify }
 import ./recipe { Recipe }
 import ./review { review }
-import ./rules { is_laid_out }
+import ./rules { is_fair, is_laid_out, is_mostly_numbered, suits_level }
 
 pub type NoMazeFound {}
 
@@ -21,6 +21,8 @@ pub fn generate(recipe: Recipe) -> Puzzle uses nothing {
   // The sheet names the recipe's hand, so that has to be the die's.
   claim if succeeds { result.hand == recipe.hand }
   claim if succeeds { is_laid_out(result.maze, recipe.side) }
+  claim if succeeds { is_mostly_numbered(result.maze, recipe.side) }
+  claim if succeeds { suits_level(result.route, recipe) }
 
   var rng = random.new(recipe.seed)
   for _ in 0..attempts {
@@ -36,6 +38,9 @@ pub fn generate(recipe: Recipe) -> Puzzle uses nothing {
 fn anneal(recipe: Recipe, edit rng: Rng) -> Maze? {
   claim if result is some(found) { is_real(found.start.die, recipe.hand) }
   claim if result is some(found) { is_laid_out(found, recipe.side) }
+  claim if result is some(found) {
+    review(found) is some(measured) and is_fair(measured, recipe)
+  }
 
   var maze = open_board(recipe, edit rng)
   var score = recipe.score(review(maze) else panic("an open board has no way home"))
@@ -44,6 +49,7 @@ fn anneal(recipe: Recipe, edit rng: Rng) -> Maze? {
   for remaining in reverse 0..changes {
     invariant is_laid_out(maze, recipe.side)
     invariant if best is some(kept) { is_laid_out(kept, recipe.side) }
+    invariant if best is some(kept) { review(kept) is some(measured) and is_fair(measured, recipe) }
 
     place = Place { column: rng.below(recipe.side), row: rng.below(recipe.side) }
     square = if rng.below(7) == 0 { Square.free } else { any_number(edit rng) }

@@ -28,6 +28,7 @@ pub fn Puzzle.moves(self) -> Int { @route.size - 1 }
 // Returns none if the maze can't be finished, or has no square that every way home comes back to.
 pub fn certify(maze: Maze) -> Puzzle? {
   claim if result is some(puzzle) { puzzle.maze == maze and is_real(maze.start.die, puzzle.hand) }
+  claim if result is some(puzzle) { search.shortest_route(maze) == puzzle.route }
 
   hand = try maze.start.die.hand()
   route = try search.shortest_route(maze)

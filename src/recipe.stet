@@ -1,6 +1,7 @@
 // What was asked for, and how well a maze answers it.
 import ./die { Hand }
 import ./review { Review }
+import ./rules { is_fair }
 
 // Below 5 there's no room for a hard route, and above 10 the board doesn't fit on a page.
 pub type Side = Int where 5 <= it <= 10
@@ -29,6 +30,8 @@ fn Recipe.max_free_squares(self) -> Int { @side * @side / 5 + 1 }
 // Whether a maze is good enough to print. With no bypass, every way home has all of the route's
 // positions in it, and so all of its revisits.
 pub fn Recipe.accepts(self, found: Review) -> Bool {
+  claim result == is_fair(found, self)
+
   found.bypasses == 0
     and (found.moves - @moves()).abs() <= @moves() / 7
     and found.revisits >= @revisits()

@@ -1,6 +1,8 @@
 // What NOTES.md promises of a generated maze, in its own words and numbers, for the claims to judge
 // the code by. None of this is built.
-import ./maze { Maze }
+import ./maze { Maze, Place, Position }
+import ./recipe { Level, Recipe }
+import ./review { Review }
 
 // The start is a free square in the bottom row's left half. Home is a numbered square in the top
 // row's right half. A middle column is in neither half.
@@ -16,4 +18,62 @@ pub spec fn is_laid_out(maze: Maze, side: Int) -> Bool {
     and side <= 2 * maze.home.column
     and maze.home.column < side
     and maze.rows[maze.home.row][maze.home.column] is :number(_)
+}
+
+pub spec fn free_squares(maze: Maze) -> Int {
+  maze.rows.sum(row => row.count(square => square is :free))
+}
+
+// At most a fifth of the squares are free, besides the start.
+pub spec fn is_mostly_numbered(maze: Maze, side: Int) -> Bool {
+  5 * (free_squares(maze) - 1) <= side * side
+}
+
+pub spec fn visits(route: [Position], place: Place) -> Int {
+  route.count(position => position.place == place)
+}
+
+// How many of a route's moves end on a square that it has been on.
+pub spec fn revisits(route: [Position]) -> Int {
+  last = route.last() else return 0
+  earlier = route[..route.size - 1]
+  revisits(earlier) + Int(visits(earlier, last.place) > 0)
+}
+
+spec fn target_moves(level: Level, side: Int) -> Int {
+  match level {
+    :easy => 3 * side
+    :medium => 5 * side
+    :hard => 7 * side
+  }
+}
+
+spec fn target_revisits(level: Level, side: Int) -> Int {
+  match level {
+    :easy => target_moves(level, side) * 15 / 100
+    :medium => target_moves(level, side) * 25 / 100
+    :hard => target_moves(level, side) * 33 / 100
+  }
+}
+
+// The route is within a seventh of its level's length, has the level's share of revisits, and is on
+// no square more than three times.
+pub spec fn suits_level(route: [Position], recipe: Recipe) -> Bool {
+  target = target_moves(recipe.level, recipe.side)
+  6 * target <= 7 * (route.size - 1) <= 8 * target
+    and revisits(route) >= target_revisits(recipe.level, recipe.side)
+    and every place: Place { visits(route, place) <= 3 }
+}
+
+// All of the limits, on a maze's measurements.
+pub spec fn is_fair(found: Review, recipe: Recipe) -> Bool {
+  target = target_moves(recipe.level, recipe.side)
+  squares = recipe.side * recipe.side
+  found.bypasses == 0
+    and 6 * target <= 7 * found.moves <= 8 * target
+    and found.revisits >= target_revisits(recipe.level, recipe.side)
+    and found.most_visits <= 3
+    and found.false_trails.count(depth => depth >= 2) >= target / 5
+    and 5 * (found.free_squares - 1) <= squares
+    and 8 * found.idle_squares <= squares
 }
