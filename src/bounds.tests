@@ -1,4 +1,4 @@
-import ./samples { Mark, at, generated_maze, maze_of }
+import ./samples { Mark, at, game_of, generated_maze, lap_maze, maze_of, turn_of }
 import ./search
 
 test "the bound on length is exactly the shortest route's" (marks: [Mark; 9]) {
@@ -27,4 +27,23 @@ test "a floor is refused if it leaves a position out, or overstates one" {
     raised[position] += 1
     expect not is_floor(maze, :everywhere, missing) and not is_floor(maze, :everywhere, raised)
   }
+}
+
+test "a lap that can be run either way round needn't follow the route past the start" {
+  route = search.shortest_route(lap_maze()) else panic("no route")
+  expect always_pays(lap_maze(), :along(route), 1) and not always_pays(lap_maze(), :along(route), 2)
+}
+
+test "a route's steps only count in order" {
+  maze = maze_of("666 666 *14", at(2, 2))
+  some([start, middle, home]) = search.shortest_route(maze) else panic("expected two moves")
+  expect always_pays(maze, :along([start, middle, home]), 3)
+  expect not always_pays(maze, :along([middle, start, home]), 2)
+}
+
+test "a route has to be followed exactly when a player finds no other" (marks: [Mark; 9]) {
+  maze = generated_maze(marks)
+  route = search.shortest_route(maze) else return
+  expect always_pays(maze, :along(route), route.size)
+    == game_of(maze).has_no_way_but(route.map(position => turn_of(position)))
 }

@@ -1,12 +1,13 @@
 // Chooses the numbers and the free squares, by simulated annealing. The search only proposes a
 // maze, and `certify` decides whether that's a Puzzle.
 import random { Rng }
+import ./bounds { always_pays }
 import ./die { Direction, is_real, upright }
 import ./maze { Maze, Place, Position, Square }
 import ./puzzle { Puzzle, certify }
 import ./recipe { Recipe }
 import ./review { review }
-import ./rules { is_fair, is_laid_out, is_mostly_numbered, suits_level }
+import ./rules { is_fair, is_laid_out, is_mostly_numbered, is_only_solution, suits_level }
 
 pub type NoMazeFound {}
 
@@ -23,11 +24,17 @@ pub fn generate(recipe: Recipe) -> Puzzle uses nothing {
   claim if succeeds { is_laid_out(result.maze, recipe.side) }
   claim if succeeds { is_mostly_numbered(result.maze, recipe.side) }
   claim if succeeds { suits_level(result.route, recipe) }
+  claim if succeeds { is_only_solution(result.maze, result.route) }
 
   var rng = random.new(recipe.seed)
   for _ in 0..attempts {
     maze = anneal(recipe, edit rng) else continue
-    return certify(maze) else panic("a maze with revisits and no bypass failed its check")
+    puzzle = certify(maze) else panic("a maze with revisits and no bypass failed its check")
+    if not always_pays(maze, :along(puzzle.route), puzzle.route.size) {
+      panic("a maze with no bypass has a second solution")
+    }
+
+    return puzzle
   }
 
   fail NoMazeFound {}

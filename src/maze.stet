@@ -81,3 +81,11 @@ pub spec fn is_walk(maze: Maze, walk: [Position]) -> Bool {
 pub spec fn is_way_home(maze: Maze, route: [Position]) -> Bool {
   is_walk(maze, route) and route[route.size - 1].place == maze.home
 }
+
+// How many of a route's positions a walk goes through, from the first and in order. It may wander
+// in between.
+pub spec fn steps_followed(route: [Position], walk: [Position]) -> Int {
+  last = walk.last() else return 0
+  done = steps_followed(route, walk[..walk.size - 1])
+  done + Int(0 <= done < route.size and route[done] == last)
+}

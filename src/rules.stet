@@ -1,6 +1,6 @@
 // What NOTES.md promises of a generated maze, in its own words and numbers, for the claims to judge
 // the code by. None of this is built.
-import ./maze { Maze, Place, Position }
+import ./maze { Maze, Place, Position, is_way_home, steps_followed }
 import ./recipe { Level, Recipe }
 import ./review { Review }
 
@@ -18,6 +18,13 @@ pub spec fn is_laid_out(maze: Maze, side: Int) -> Bool {
     and side <= 2 * maze.home.column
     and maze.home.column < side
     and maze.rows[maze.home.row][maze.home.column] is :number(_)
+}
+
+// Every way home goes through all of the key's steps, in order.
+pub spec fn is_only_solution(maze: Maze, route: [Position]) -> Bool {
+  every other: List<Position> {
+    if is_way_home(maze, other) { steps_followed(route, other) >= route.size }
+  }
 }
 
 pub spec fn free_squares(maze: Maze) -> Int {
