@@ -34,7 +34,6 @@ pub fn Die.tipped(self, direction: Direction) -> Die {
 }
 
 // Returns a die of this hand, with 1 on top and 2 facing the player.
-// it.
 pub fn upright(hand: Hand) -> Die {
   claim is_real(result, hand)
 
