@@ -1,6 +1,8 @@
 // The page that gives the answer.
 import markup
 import ./board
+import ./die { is_real }
+import ./die_picture
 import ./puzzle { Puzzle }
 import ./recipe { Recipe }
 import ./route_map
@@ -15,7 +17,9 @@ const strip_top = map_top + map_size + 40
 // With a printer's usual margins, this fits on both A4 and Letter.
 const page_height = 2540
 
-pub fn draw(recipe: Recipe, puzzle: Puzzle) -> Text {
+pub fn draw(recipe: Recipe, puzzle: Puzzle) -> Text uses nothing {
+  claim before die_picture.draw(die, _) { is_real(die, puzzle.hand) }
+
   steps = steps_of(puzzle.route)
   square = map_size / puzzle.maze.side()
   parts = [

@@ -1,6 +1,7 @@
 import cli
 import io
-import ./die { Hand }
+import ./die { Hand, is_real }
+import ./die_picture
 import ./generate { NoMazeFound, generate }
 import ./key
 import ./recipe { Level, Recipe, Side }
@@ -34,6 +35,21 @@ type DieSize = Int where 5 <= it <= 32
 const random_seeds = 1_000_000
 
 fn run(options: Options) {
+  // One maze is made, as it was asked for, and both pages are drawn from it and name its recipe.
+  claim generate.generate.calls.size <= 1
+  claim before generate(asked) { follows(asked, options) }
+  claim before sheet.draw(named, maze, die_size) {
+    die_size == options.die_size
+      and any generate(asked) returned made { named == asked and maze == made.maze }
+  }
+
+  claim before key.draw(named, solved) {
+    any generate(asked) returned made { named == asked and solved == made }
+  }
+
+  // No die on either page is the mirror image of the one that was asked for.
+  claim before die_picture.draw(die, _) { is_real(die, options.hand) }
+
   recipe = Recipe {
     level: options.level,
     side: options.size else options.level.usual_side,
@@ -49,6 +65,13 @@ fn run(options: Options) {
   name = "{recipe.level.name}-{recipe.side}x{recipe.side}-{recipe.seed}-{recipe.hand.name}"
   save("{folder}/{name}-sheet.svg", sheet.draw(recipe, puzzle.maze, options.die_size))
   save("{folder}/{name}-key.svg", key.draw(recipe, puzzle))
+}
+
+spec fn follows(recipe: Recipe, options: Options) -> Bool {
+  recipe.level == options.level
+    and recipe.hand == options.hand
+    and recipe.side == (options.size else options.level.usual_side)
+    and if options.seed is some(seed) { recipe.seed == seed } else { recipe.seed < 1_000_000 }
 }
 
 fn save(path: Path, page: Str) {

@@ -1,7 +1,7 @@
 // The page to play on. It's given the maze and not its Puzzle, so it can't give the route away.
 import markup
 import ./board
-import ./die { Die, Hand }
+import ./die { Die, Hand, is_real }
 import ./die_picture
 import ./maze { Maze }
 import ./recipe { Recipe }
@@ -13,7 +13,11 @@ pub const max_board_size = 160
 const board_top = 230
 
 // A square is exactly as wide as the die, so that each tip lands on the next one.
-pub fn draw(recipe: Recipe, maze: Maze, die_size: Int) -> Text {
+pub fn draw(recipe: Recipe, maze: Maze, die_size: Int) -> Text uses nothing {
+  // It never tries a move, so it can't find the route for itself.
+  claim Die.tipped never called
+  claim before die_picture.draw(die, _) { die == maze.start.die or is_real(die, recipe.hand) }
+
   square = die_size * 10
   board_size = square * maze.side()
   rules_top = board_top + board_size + 100
