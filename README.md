@@ -31,19 +31,43 @@ It exits with 2 for a wrong option, and with 1 if it can't find a maze or save a
 
 ## How sure it is
 
-**Proved:**
+**Proved,** for every run that makes a maze:
 - A tip turns the die as it would a solid cube, and never into its mirror image.
 - A move is allowed exactly when the rule above allows it.
-- At every step of the route, the die is of the hand that you asked for.
+- One maze is made, from the options that you gave. Both pages are drawn from it, and every die
+  that's to be pictured on them is of the hand that you asked for.
+- The board has the size that you asked for. The start is a free square in the bottom row's left
+  half, and home is a numbered one in the top row's right half.
+- At most a fifth of the squares are free, besides the start.
+- The route has its level's length and share of revisits, and is on no square more than three times.
 - Two visits to one square never get the same visit number.
+- Drawing the sheet never tips a die, so it can't search for the route.
+- The maze depends on nothing outside the program but its level, size, hand and seed. A seed that
+  the program picks is below 1,000,000.
 
-**Checked on every run,** by checks that are proved to let no other maze through:
+The proofs stop at what the drawing functions are given. They say nothing of where the ink goes or
+of what's saved, and they don't show that a maze is ever found. src/rules.stet has the limits that
+they judge a maze by.
+
+**Checked on every run,** by checks that are proved to let no other maze through. If one failed, the
+program would panic before it saved anything.
 - The key's route is legal, and gets home.
 - No way home is shorter.
-- Every way home comes back to the square that the key names, at every level.
+- Every way home comes back to one square, at every level.
+- Every way home goes through all of the key's steps, in order.
 
 **Only tested:**
-- That the search finds a maze, that the levels get longer, and that a seed repeats its maze.
-- That the pages show the maze and the route that were checked. The tests read the numbers, pips and
-  arrows back from the SVG, and play them by a separate model of the rules.
-- The options, and saving the files.
+- That the search finds a maze, and that it has enough false trails and few squares that can't be
+  entered. A separate model of a player measures those, along with the maze's other rules.
+- That a seed gives the maze that it always has. One seed is pinned for each level and size, in
+  src/printed.tests, so a change that only affects rare seeds could get past.
+- That the pages show the maze and the route that were checked, and that the key names the right
+  square to come back to. The tests work out where each shape lands on the page, read the board,
+  dice, spots, arrows and tiles from that, and play the key against its sheet by the model. They do
+  so for the files that the command saves too.
+- That the sheet gives nothing of the route away.
+- That a square prints at the die's size, that everything is on the page, and that the board, tiles,
+  dice and words don't overlap. The tests have no font, so they estimate how wide a text is.
+- Reading the options, and saving the files.
+
+Nothing has been tried on paper with a real die.
