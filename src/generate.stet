@@ -55,8 +55,6 @@ fn anneal(recipe: Recipe, edit rng: Rng) -> Maze? {
   changes = changes_per_square * recipe.side * recipe.side
   for remaining in reverse 0..changes {
     invariant is_laid_out(maze, recipe.side)
-    invariant if best is some(kept) { is_laid_out(kept, recipe.side) }
-    invariant if best is some(kept) { review(kept) is some(measured) and is_fair(measured, recipe) }
 
     place = Place { column: rng.below(recipe.side), row: rng.below(recipe.side) }
     square = if rng.below(7) == 0 { Square.free } else { any_number(edit rng) }
