@@ -58,13 +58,12 @@ fn run(options: Options) {
   }
 
   puzzle = generate(recipe)
-  folder: Path = options.out?.path() else "."
-  io.make_folders(folder)
+  if options.out is some(folder) { io.make_folders(folder.path()) }
 
   // The name has the whole recipe, so one maze never replaces another.
   name = "{recipe.level.name}-{recipe.side}x{recipe.side}-{recipe.seed}-{recipe.hand.name}"
-  save("{folder}/{name}-sheet.svg", sheet.draw(recipe, puzzle.maze, options.die_size))
-  save("{folder}/{name}-key.svg", key.draw(recipe, puzzle))
+  save(options.out, "{name}-sheet", sheet.draw(recipe, puzzle.maze, options.die_size))
+  save(options.out, "{name}-key", key.draw(recipe, puzzle))
 }
 
 spec fn follows(recipe: Recipe, options: Options) -> Bool {
@@ -74,7 +73,8 @@ spec fn follows(recipe: Recipe, options: Options) -> Bool {
     and if options.seed is some(seed) { recipe.seed == seed } else { recipe.seed < 1_000_000 }
 }
 
-fn save(path: Path, page: Str) {
+fn save(out: cli.File?, name: Str, page: Str) {
+  path: Path = if out is some(folder) { "{folder.path()}/{name}.svg" } else { "./{name}.svg" }
   io.save(path, page)
   Console.print("{path}")
 }
