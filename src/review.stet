@@ -26,18 +26,16 @@ pub fn review(maze: Maze) -> Review? {
   measure(maze, survey, route)
 }
 
-fn measure(maze: Maze, survey: Survey, route: [Size]) -> Review? {
-  claim if result is some(found) {
-    found.free_squares == rules.free_squares(maze)
-      and measures(found, maze, positions(maze, survey, route))
-  }
+fn measure(maze: Maze, survey: Survey, route: [Size]) -> Review {
+  claim result.free_squares == rules.free_squares(maze)
+  claim measures(result, maze, positions(maze, survey, route))
 
   branches = branches_of(survey, route)
   var trails = List.filled(route.size, 0)
   for branch in branches { trails[branch.fork] = max(trails[branch.fork], branch.depth) }
 
   visits = visits_by_cell(maze, survey, route)
-  most_visits = try visits.max()
+  most_visits = visits.max() else panic("a board with a route has no squares")
   proof limit_holds_everywhere(visits, most_visits, maze, positions(maze, survey, route))
 
   var is_entered = List.filled(visits.size, false)
