@@ -1,5 +1,5 @@
 // These tests run the real main on a simulated machine.
-import server/scenarios { CommandResult, read_file, run_command, write_file }
+import server/scenarios { CommandResult, main_host, read_file, run_command, write_file }
 import ./answer { expect_key_solves }
 import ./printed { printed }
 import ./reader { game_in, only, texts_in }
@@ -123,5 +123,15 @@ test "a key that can't be saved is reported, after its sheet" with scenarios {
     outcome = run_command("-l easy -s 1 -o out")
     expect outcome.exit_code == 1 and outcome.stdout == "out/easy-5x5-1-right-sheet.svg\n"
     expect outcome.stderr.contains("easy-5x5-1-right-key.svg")
+  })
+}
+
+test "a full disk is reported, and leaves the pages from an earlier run whole" with scenarios {
+  with_tool(() => {
+    pages = saved_pages("-l easy -s 1")
+    main_host().edit_disk(disk => { disk.free_bytes = 1000 })
+    outcome = run_command("-l easy -s 1 --die-size 19")
+    expect outcome.exit_code == 1 and outcome.stdout == "" and outcome.stderr.contains("full")
+    expect [saved("easy-5x5-1-right-sheet.svg"), saved("easy-5x5-1-right-key.svg")] == pages
   })
 }
