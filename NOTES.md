@@ -26,4 +26,6 @@
   entered.
 - The other hand with the same seed gives a different maze, and not a mirror image.
 - `--die-size` only scales the sheet. It isn't in the file's name, so the new sheet replaces the old.
+- `--out` may lead through links. A link that has a page's own name is refused, and left as it is.
+- The sheet is saved first, so a run that fails or is stopped may leave a sheet with no key.
 - A seed that the program picks is below 1,000,000. One that's given may be up to 2^64 - 1.

@@ -38,10 +38,8 @@ It exits with 2 for a wrong option, and with 1 if it can't find a maze or save a
   that's to be pictured on them is of the hand that you asked for.
 - The board has the size that you asked for. The start is a free square in the bottom row's left
   half, and home is a numbered one in the top row's right half.
-- At most a fifth of the squares are free, besides the start.
-- The route has its level's length and share of revisits, and is on no square more than three times.
 - Two visits to one square never get the same visit number.
-- Drawing the sheet never tips a die, so it can't search for the route.
+- Drawing the sheet never tips a die.
 - The maze depends on nothing outside the program but its level, size, hand and seed. A seed that
   the program picks is below 1,000,000.
 
@@ -49,12 +47,15 @@ The proofs stop at what the drawing functions are given. They say nothing of whe
 of what's saved, and they don't show that a maze is ever found. src/rules.stet has the limits that
 they judge a maze by.
 
-**Checked on every run,** by checks that are proved to let no other maze through. If one failed, the
-program would panic before it saved anything.
+**Checked on every run,** by checks that are proved to let no other maze through. A maze that fails
+one is never saved: the program looks for another, or stops.
 - The key's route is legal, and gets home.
 - No way home is shorter.
-- Every way home comes back to one square, at every level.
+- At every level, there's a square that every way home has to come back to.
 - Every way home goes through all of the key's steps, in order.
+- The route is within a seventh of its level's length, has its level's share of revisits, and is on
+  no square more than three times.
+- At most a fifth of the squares are free, besides the start.
 
 **Only tested:**
 - That the search finds a maze, and that it has enough false trails and few squares that can't be
@@ -68,6 +69,7 @@ program would panic before it saved anything.
 - That the sheet gives nothing of the route away.
 - That a square prints at the die's size, that everything is on the page, and that the board, tiles,
   dice and words don't overlap. The tests have no font, so they estimate how wide a text is.
-- Reading the options, and saving the files.
+- Reading the options, and saving the files, including in a linked folder, and that a full disk is
+  reported.
 
 Nothing has been tried on paper with a real die.
