@@ -1,17 +1,20 @@
 # Notes
 
 ## Open questions
-- SPEC.md only says that hard mazes force a revisit, but also that every route loops back. Here
-  every level forces one, and the levels differ in how long the route is and how often it returns.
-  Should an easy maze be allowed a way home with no revisit?
+None.
 
 ## Rules that must always hold
 1. I can always get the die home, and the key never shows a move that the rules forbid.
 2. There's no shorter way home than the key's.
-3. I can't finish a hard maze without coming back to a square.
+3. I can't finish a maze of any level without coming back to a square.
 4. The die in the pictures is a real one: it turns as mine does, and never becomes its mirror image.
 5. The sheet shows the very maze and die that the key solves, and gives away nothing of the route.
 6. The same seed and options give me the same maze again, so I can reprint a lost key.
+7. A twin has the same route as its maze, square for square, and every rule of a maze holds for it
+   with a real left-handed die.
+8. If I set my die down as a hint shows, I can get home in exactly the key's remaining moves.
+9. Maze k is the same maze in all three booklets and when I remake it alone, and the sheets booklet
+   gives nothing of any route away.
 
 ## Other rules
 - The start is a free square in the bottom row's left half. Home is a numbered square in the top
@@ -24,8 +27,20 @@
   with no legal move, and the player then starts again.
 - At most a fifth of the squares are free, besides the start, and at most an eighth can never be
   entered.
-- The other hand with the same seed gives a different maze, and not a mirror image.
-- `--die-size` only scales the sheet. It isn't in the file's name, so the new sheet replaces the old.
-- `--out` may lead through links. A link that has a page's own name is refused, and left as it is.
-- The sheet is saved first, so a run that fails or is stopped may leave a sheet with no key.
-- A seed that the program picks is below 1,000,000. One that's given may be up to 2^64 - 1.
+- Every sheet has the key's column letters and row numbers.
+- `--hand left` gives a different maze from `--hand right`, and not a mirror image. `--hand both`
+  gives the right-handed maze and its twin, which has every 3 and 4 exchanged. Those pages name
+  their die and `--hand both`, and each sheet sends a player with the mirror die to the other.
+- `--pack E,M,H` makes 1 to 30 mazes, easiest first. Maze k has the seed 100×S+k, where the pack's
+  seed S is at most 999,999,999, or is picked below 10,000. It can't be given with `--level`.
+- A pack is three booklets for each die: sheets, hints and keys. They print on A4 or Letter with
+  nothing split and no blank page. Each sheet, key and strip shows "Maze k" and how to remake it.
+- A strip's hints come after a quarter, half and three quarters of the moves, rounded down. It shows
+  no more of the route, and doesn't give its length.
+- Whether the die is too large goes by the largest board that's really in the pack.
+- Nothing is printed or saved until every maze has been found.
+- `--die-size` only scales the sheets. It isn't in a file's name, so new sheets replace the old.
+- `--out` may lead through links. A link that has a file's own name is refused, and left as it is.
+- Files are saved in the order that they're printed, so a run that fails to save or is stopped may
+  leave sheets with no keys.
+- A single maze's seed is below 1,000,000 if the program picks it, and may be given up to 2^64 - 1.
