@@ -12,6 +12,8 @@ pub fn expect_key_solves(sheet: Str, key: Str) {
   shapes = shapes_in(key)
   tiles = tiles_in(shapes)
   squares = tiles.map(tile => square_named(tile.square_name(), shapes))
+  on_sheet = shapes_in(sheet)
+  expect tiles.map(tile => square_named(tile.square_name(), on_sheet)) == squares
   expect game.is_solved_by(List.filled_by(tiles.size, i => Turn {
     square: squares[i],
     faces: tiles[i].faces(),

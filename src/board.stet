@@ -56,8 +56,8 @@ pub fn draw_faintly(maze: Maze) -> Html {
 // Returns a name such as C4.
 pub fn name_of(place: Place) -> Text { column_name(place.column) + row_name(place.row) }
 
-fn column_name(column: Int) -> Text { "{Char(u8(column + 'A'))}" }
-fn row_name(row: Int) -> Text { "{row + 1}" }
+pub fn column_name(column: Int) -> Text { "{Char(u8(column + 'A'))}" }
+pub fn row_name(row: Int) -> Text { "{row + 1}" }
 
 fn coordinate(x: Int, y: Int, name: Str) -> Html {
   "<text x='{x}' y='{y}' font-size='20' text-anchor='middle' fill='{faint_ink}'>{name}</text>"

@@ -20,9 +20,11 @@ pub fn draw(recipe: Recipe, maze: Maze, die_size: Int) -> Text uses nothing {
 
   square = die_size * 10
   board_size = square * maze.side()
+  board_left = (page_width - board_size) / 2
   rules_top = board_top + board_size + 100
   parts = [
-    placed((page_width - board_size) / 2, board_top, square, board.draw(maze)),
+    placed(board_left, board_top, square, board.draw(maze)),
+    placed(board_left, board_top, 100, coordinates(maze.side(), square)),
     placed(60, rules_top, 100, starting_die(maze.start.die)),
     placed(740, rules_top, 100, rules()),
     placed(740, rules_top + 370, 100, required_die(recipe.hand)),
@@ -36,6 +38,19 @@ pub fn draw(recipe: Recipe, maze: Maze, die_size: Int) -> Text uses nothing {
   ]
 
   svg.page("Roll the Die Home", recipe.description(), rules_top + 610, parts)
+}
+
+// These don't scale with the board, or they'd be unreadable for a small die and run into the
+// subtitle for a large one.
+fn coordinates(side: Int, square: Int) -> Html {
+  var parts = List<Html>()
+  for i in 0..side {
+    middle = i * square + square / 2
+    parts.push(label(middle, -16, board.column_name(i), :note, :middle))
+    parts.push(label(-20, middle + 10, board.row_name(i), :note, :end))
+  }
+
+  "{parts}"
 }
 
 fn starting_die(die: Die) -> Html {

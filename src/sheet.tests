@@ -5,7 +5,9 @@ import ./picture { paper_of, shapes_in, turning }
 import ./player { faces_of }
 import ./printed { every_side, printed }
 import ./recipe { Level }
-import ./reader { Cube, cubes_in, dice_in, game_in, grid_in, pips_on, shapes_on, text_at, texts_in }
+import ./reader {
+  Cube, cubes_in, dice_in, game_in, grid_in, pips_on, shapes_on, square_named, text_at, texts_in,
+}
 import ./samples { game_of, lap_maze, maze_of, at }
 
 const easy = Recipe { level: :easy, side: 5, hand: :right, seed: 3 }
@@ -58,6 +60,14 @@ test "with any die that fits, the same maze is printed whole, and at the die's s
     expect game_in(page) == game_of(maze)
     millimeters = grid_in(shapes_in(page)).square_size() / paper_of(page).units_per_mm
     expect (millimeters - F64(die_size)).abs() < 0.001
+  }
+}
+
+test "columns are lettered and rows are numbered, as on the key" {
+  (recipe, maze) = printed(:easy, each(every_side()))
+  shapes = shapes_in(draw(recipe, maze, each(5, 160 / recipe.side)))
+  for i in 0..recipe.side {
+    expect square_named("{"ABCDEFGHIJ"[i..i + 1]}{i + 1}", shapes) == (i, i)
   }
 }
 
