@@ -15,6 +15,10 @@ pub table Direction | columns: Int | rows: Int {
 // counterclockwise on a right-handed die, and clockwise on a left-handed one.
 pub type Hand = right | left
 
+pub fn Hand.other(self) -> Hand {
+  if self == :right { :left } else { :right }
+}
+
 // How a die sits. Opposite faces add up to 7, so three faces give the rest.
 pub data Die { top: Face, south: Face, east: Face }
 
@@ -31,6 +35,19 @@ pub fn Die.tipped(self, direction: Direction) -> Die {
     :south => Die { top: opposite(@south), south: @top, east: @east }
     :west => Die { top: @east, south: @south, east: opposite(@top) }
   }
+}
+
+// 3 and 4 are opposite faces, so exchanging them turns a die into its mirror image.
+pub table twin_face(face: Face) -> Face {
+  3    => 4
+  4    => 3
+  else => face
+}
+
+pub fn Die.twin(self) -> Die {
+  claim every hand: Hand { is_real(result, hand.other()) == is_real(self, hand) }
+
+  Die { top: twin_face(@top), south: twin_face(@south), east: twin_face(@east) }
 }
 
 // Returns a die of this hand, with 1 on top and 2 facing the player.

@@ -72,6 +72,18 @@ test "the other hand gives a different maze, and not a mirror image" {
   expect other.rows != maze.rows and other.rows != maze.rows.map(row => row.reversed())
 }
 
+test "a twin has its maze's route, and keeps every rule with the other die" {
+  (recipe, maze) = printed(each(Level.all), each(every_side()))
+  puzzle = certify(maze) else panic("refused")
+  twin = puzzle.twin()
+  expect twin.route.map(position => position.place) == puzzle.route.map(position => position.place)
+  expect game_of(twin.maze) == game_of(maze).with_3_and_4_exchanged()
+  expect twin.maze.start.die.hand() == twin.hand and twin.hand != puzzle.hand
+  expect not game_of(twin.maze)
+    .can_finish_without_returning_to((twin.crossing.column, twin.crossing.row))
+  expect_keeps_rules(Recipe { ..recipe, hand: twin.hand }, twin)
+}
+
 fn expect_as_printed(level: Level) {
   (recipe, maze) = printed(level, each(every_side()))
   puzzle = generate(recipe)

@@ -1,5 +1,6 @@
 // The board, and the one rule of the game.
-import ./die { Die, Direction, Face }
+import ./die { Die, Direction, Face, twin_face }
+import ./twins { are_twins }
 
 pub type Square = number(Face) | free
 
@@ -43,6 +44,23 @@ pub fn Maze.tip(self, from: Position, direction: Direction) -> Position? {
   if square is :number(number) and number != from.die.top { return none }
   Position { place, die: from.die.tipped(direction) }
 }
+
+// Returns the same maze for the mirror-image die, with every 3 and 4 exchanged.
+pub fn Maze.twin(self) -> Maze {
+  claim are_twins(self, result)
+
+  Maze {
+    rows: @rows.map(row => row.map(square => square.twin())),
+    start: @start.twin(),
+    home: @home,
+  }
+}
+
+fn Square.twin(self) -> Square {
+  if self is :number(face) { :number(twin_face(face)) } else { :free }
+}
+
+pub fn Position.twin(self) -> Position { Position { place: @place, die: @die.twin() } }
 
 // What follows is the rule in the brief's words, for the claims to judge the code by.
 

@@ -10,6 +10,16 @@ pub fn faces_of(top: Int, south: Int, east: Int) -> Faces {
   Faces { top, bottom: 7 - top, south, north: 7 - south, east, west: 7 - east }
 }
 
+pub fn Game.with_3_and_4_exchanged(self) -> Game {
+  exchanged = [0, 1, 2, 4, 3, 5, 6]
+  Faces { top, south, east, .. } = @start.faces
+  Game {
+    board: @board.map(row => row.map(number => exchanged[number])),
+    start: Turn { ..@start, faces: faces_of(exchanged[top], exchanged[south], exchanged[east]) },
+    home: @home,
+  }
+}
+
 pub fn Game.choices(self, turn: Turn) -> List<Turn> {
   (x, y) = turn.square
   f = turn.faces

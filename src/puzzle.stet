@@ -1,8 +1,11 @@
-// A maze with its key. Only `certify` can make one, and only a Puzzle is ever drawn.
+// A maze with its key. Only this module can make one, and only a Puzzle is ever drawn.
 import ./bounds { always_pays, paid }
 import ./die { Direction, Hand, is_real }
 import ./maze { Maze, Place, Position, is_move, is_walk, is_way_home }
+import ./recipe { Recipe }
+import ./rules { keeps_rules }
 import ./search
+import ./twins { are_twins, rules_carry_over, twin_walk, visits_carry_over, way_carries_over }
 
 pub type Puzzle {
   pub readonly maze: Maze,
@@ -24,6 +27,32 @@ pub type Puzzle {
   claim every position in @route { is_real(position.die, @hand) }
 
 pub fn Puzzle.moves(self) -> Int { @route.size - 1 }
+
+// Returns the same puzzle for the mirror-image die.
+pub fn Puzzle.twin(self) -> Puzzle {
+  claim are_twins(@maze, result.maze) and result.hand != @hand
+  claim result.route == twin_walk(@route)
+  claim result.route.map(position => position.place) == @route.map(position => position.place)
+  claim every recipe: Recipe {
+    if keeps_rules(@maze, @route, recipe) { keeps_rules(result.maze, result.route, recipe) }
+  } by {
+    rules_carry_over(@maze, result.maze, @route, recipe)
+  }
+
+  maze = @maze.twin()
+  proof way_carries_over(@maze, maze, @route)
+  prove every other: List<Position> {
+    if is_way_home(maze, other) {
+      other.size >= @route.size and other.count(position => position.place == @crossing) >= 2
+    }
+  } by {
+    way_carries_over(maze, @maze, other)
+    visits_carry_over(other)
+  }
+
+  route = @route.map(position => position.twin())
+  Puzzle { maze, hand: @hand.other(), route, crossing: @crossing }
+}
 
 // Returns none if the maze can't be finished, or has no square that every way home comes back to.
 pub fn certify(maze: Maze) -> Puzzle? {

@@ -72,6 +72,14 @@ pub spec fn suits_level(route: [Position], recipe: Recipe) -> Bool {
     and every place: Place { visits(route, place) <= 3 }
 }
 
+// All that's promised above of a maze and its key.
+pub spec fn keeps_rules(maze: Maze, route: [Position], recipe: Recipe) -> Bool {
+  is_laid_out(maze, recipe.side)
+    and is_mostly_numbered(maze, recipe.side)
+    and suits_level(route, recipe)
+    and is_only_solution(maze, route)
+}
+
 // All of the limits, on a maze's measurements.
 pub spec fn is_fair(found: Review, recipe: Recipe) -> Bool {
   target = target_moves(recipe.level, recipe.side)
