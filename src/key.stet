@@ -1,10 +1,10 @@
 // The page that gives the answer.
 import markup
 import ./board
+import ./caption { Caption }
 import ./die { is_real }
 import ./die_picture
 import ./puzzle { Puzzle }
-import ./recipe { Recipe }
 import ./route_map
 import ./step_strip
 import ./steps { steps_of }
@@ -17,7 +17,7 @@ const strip_top = map_top + map_size + 40
 // With a printer's usual margins, this fits on both A4 and Letter.
 const page_height = 2540
 
-pub fn draw(recipe: Recipe, puzzle: Puzzle) -> Text uses nothing {
+pub fn draw(caption: Caption, puzzle: Puzzle) -> Text uses nothing {
   claim before die_picture.draw(die, _) { is_real(die, puzzle.hand) }
 
   steps = steps_of(puzzle.route)
@@ -28,7 +28,7 @@ pub fn draw(recipe: Recipe, puzzle: Puzzle) -> Text uses nothing {
     placed(20, strip_top, 100, step_strip.draw(steps, page_width - 40, page_height - strip_top)),
   ]
 
-  svg.page("Roll the Die Home: Key", recipe.description(), page_height, parts)
+  svg.page("Roll the Die Home: Key", caption.description(), page_height, parts)
 }
 
 fn legend(puzzle: Puzzle) -> Html {

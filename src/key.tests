@@ -5,19 +5,19 @@ import ./layout { expect_printable }
 import ./printed { every_side, printed }
 import ./puzzle { certify }
 import ./reader { texts_in }
-import ./recipe { Level }
+import ./recipe { Level, Recipe }
 import ./samples { lap_maze }
 import ./sheet
 
 const easy = Recipe { level: :easy, side: 5, hand: :right, seed: 3 }
 
 test "the key counts the moves, and names a square that has to be revisited" {
-  texts = texts_in(draw(easy, certify(lap_maze()) else panic("refused")))
+  texts = texts_in(draw(Caption { recipe: easy }, certify(lap_maze()) else panic("refused")))
   expect texts.has("Home in 6 moves") and texts.has("back to square A3.")
 }
 
 test "the key says which visit each step is" {
-  texts = texts_in(draw(easy, certify(lap_maze()) else panic("refused")))
+  texts = texts_in(draw(Caption { recipe: easy }, certify(lap_maze()) else panic("refused")))
   expect texts.filter(text => text.starts_with("visit"))
     == ["visit 1 of 2", "visit 1 of 2", "visit 2 of 2", "visit 2 of 2"]
 }
@@ -27,13 +27,16 @@ test "someone with only the two pages gets home by the key, in the fewest moves"
   level = each(Level.all)
   recipe = Recipe { level, side: level.usual_side, hand: each(Hand.all), seed: 11 }
   puzzle = generate(recipe)
-  expect_key_solves(sheet.draw(recipe, puzzle.maze, 16), draw(recipe, puzzle))
+  expect_key_solves(
+    sheet.draw(Caption { recipe }, puzzle.maze, 16),
+    draw(Caption { recipe }, puzzle),
+  )
 }
 
 test "at every level and size, the key solves its sheet and can all be seen" {
   set_time_limit(120s)
   (recipe, maze) = printed(each(Level.all), each(every_side()))
-  page = draw(recipe, certify(maze) else panic("refused"))
-  expect_key_solves(sheet.draw(recipe, maze, 16), page)
+  page = draw(Caption { recipe }, certify(maze) else panic("refused"))
+  expect_key_solves(sheet.draw(Caption { recipe }, maze, 16), page)
   expect_printable(page)
 }

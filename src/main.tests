@@ -1,8 +1,9 @@
 // These tests run the real main on a simulated machine.
 import server/scenarios { CommandResult, main_host, read_file, run_command, write_file }
 import ./answer { expect_key_solves }
+import ./player { faces_of }
 import ./printed { printed }
-import ./reader { game_in, only, texts_in }
+import ./reader { dice_in, game_in, only, texts_in }
 import ./samples { game_of }
 
 fn with_tool(scene: fn()) { scenarios.run(main, autostart: false, scene) }
@@ -89,6 +90,25 @@ test "each level's usual size gives the maze that was printed" with scenarios {
   with_tool(() => {
     pages = saved_pages("-l {recipe.level.name} -s {recipe.seed} --hand {recipe.hand.name}")
     expect game_in(pages[0]) == game_of(maze)
+  })
+}
+
+test "both hands give the right-handed maze, and then its twin" with scenarios {
+  with_tool(() => {
+    name = "easy-5x5-701-both"
+    names = ["{name}-right-sheet", "{name}-right-key", "{name}-left-sheet", "{name}-left-key"]
+    expect run_command("--level easy --seed 701 --hand both")
+      == CommandResult { stdout: names.map(file => "./{file}.svg\n").join("") }
+    pages = names.map(file => saved("{file}.svg"))
+    expect game_in(pages[0]) == game_in(saved_pages("-l easy -s 701")[0])
+    expect game_in(pages[2]) == game_in(pages[0]).with_3_and_4_exchanged()
+    expect_key_solves(pages[0], pages[1])
+    expect_key_solves(pages[2], pages[3])
+    expect dice_in(pages[2])[1] == faces_of(1, 3, 2)
+    for i, hand in ["right", "right", "left", "left"] {
+      expect texts_in(pages[i])
+        .has("Level easy · size 5 · seed 701 · {hand}-handed die · made with --hand both")
+    }
   })
 }
 

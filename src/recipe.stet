@@ -15,11 +15,6 @@ pub table Level | usual_side: Side | moves_per_side: Int | revisit_percent: Int 
 
 pub data Recipe { level: Level, side: Side, hand: Hand, seed: u64 }
 
-// Both pages carry this, which is all that it takes to make the maze again.
-pub fn Recipe.description(self) -> Text {
-  "Level {@level.name} · size {@side} · seed {@seed} · {@hand.name}-handed die"
-}
-
 // More than this would crowd a square of the key.
 const max_visits = 3
 

@@ -1,10 +1,10 @@
 // The page to play on. It's given the maze and not its Puzzle, so it can't give the route away.
 import markup
 import ./board
+import ./caption { Caption }
 import ./die { Die, Hand, is_real }
 import ./die_picture
 import ./maze { Maze }
-import ./recipe { Recipe }
 import ./svg { label, page_width, paragraph, placed }
 
 // The widest board, in millimeters, that leaves room on the page for the rules.
@@ -13,10 +13,12 @@ pub const max_board_size = 160
 const board_top = 230
 
 // A square is exactly as wide as the die, so that each tip lands on the next one.
-pub fn draw(recipe: Recipe, maze: Maze, die_size: Int) -> Text uses nothing {
+pub fn draw(caption: Caption, maze: Maze, die_size: Int) -> Text uses nothing {
   // It never tries a move, so it can't find the route for itself.
   claim Die.tipped never called
-  claim before die_picture.draw(die, _) { die == maze.start.die or is_real(die, recipe.hand) }
+  claim before die_picture.draw(die, _) {
+    die == maze.start.die or is_real(die, caption.recipe.hand)
+  }
 
   square = die_size * 10
   board_size = square * maze.side()
@@ -27,7 +29,7 @@ pub fn draw(recipe: Recipe, maze: Maze, die_size: Int) -> Text uses nothing {
     placed(board_left, board_top, 100, coordinates(maze.side(), square)),
     placed(60, rules_top, 100, starting_die(maze.start.die)),
     placed(740, rules_top, 100, rules()),
-    placed(740, rules_top + 370, 100, required_die(recipe.hand)),
+    placed(740, rules_top + 370, 100, required_die(caption.recipe.hand, caption.is_paired)),
     label(
       page_width / 2,
       rules_top + 580,
@@ -37,7 +39,7 @@ pub fn draw(recipe: Recipe, maze: Maze, die_size: Int) -> Text uses nothing {
     ),
   ]
 
-  svg.page("Roll the Die Home", recipe.description(), rules_top + 610, parts)
+  svg.page("Roll the Die Home", caption.description(), rules_top + 610, parts)
 }
 
 // These don't scale with the board, or they'd be unreadable for a small die and run into the
@@ -80,16 +82,23 @@ fn rules() -> Html {
 }
 
 // Pictures the corner where 1, 2 and 3 meet, which tells the two kinds of dice apart.
-fn required_die(hand: Hand) -> Html {
-  (corner, turn, other) = match hand {
-    :right => (Die { top: 1, south: 2, east: 3 }, "counterclockwise", Hand.left)
-    :left => (Die { top: 1, south: 3, east: 2 }, "clockwise", Hand.right)
+fn required_die(hand: Hand, is_paired: Bool) -> Html {
+  (corner, turn) = match hand {
+    :right => (Die { top: 1, south: 2, east: 3 }, "counterclockwise")
+    :left => (Die { top: 1, south: 3, east: 2 }, "clockwise")
+  }
+
+  other = hand.other().name
+  remedy = if is_paired {
+    "use the other sheet, for a {other}-handed die"
+  } else {
+    "make a sheet with --hand {other}"
   }
 
   lines = [
     "You need a {hand.name}-handed die, like this one: 1, 2 and 3 run",
     "{turn} around their corner. If yours is its mirror",
-    "image, make a sheet with --hand {other.name}.",
+    "image, {remedy}.",
   ]
 
   "{placed(0, 0, 85, die_picture.draw(corner, "#ffffff"))}{paragraph(160, 35, lines, :note)}"

@@ -4,7 +4,7 @@ import ./maze { Square }
 import ./picture { paper_of, shapes_in, turning }
 import ./player { faces_of }
 import ./printed { every_side, printed }
-import ./recipe { Level }
+import ./recipe { Level, Recipe }
 import ./reader {
   Cube, cubes_in, dice_in, game_in, grid_in, pips_on, shapes_on, square_named, text_at, texts_in,
 }
@@ -12,10 +12,14 @@ import ./samples { game_of, lap_maze, maze_of, at }
 
 const easy = Recipe { level: :easy, side: 5, hand: :right, seed: 3 }
 
+fn page_of(recipe: Recipe, maze: Maze, die_size: Int) -> Text {
+  draw(Caption { recipe }, maze, die_size)
+}
+
 test "the sheet shows the maze, and its die in a picture and in words" {
   recipe = Recipe { ..easy, hand: each(Hand.all) }
   maze = generate(recipe).maze
-  page = draw(recipe, maze, 16)
+  page = page_of(recipe, maze, 16)
   expect game_in(page) == game_of(maze)
   Die { top, south, east } = maze.start.die
   expect ["{top} on top", "{south} facing you", "{east} to your"].all(
@@ -25,7 +29,7 @@ test "the sheet shows the maze, and its die in a picture and in words" {
 
 test "the corner of 1, 2 and 3 is pictured and named for the hand that's needed" {
   (hand, turn) = each((Hand.right, ">counterclockwise around"), (Hand.left, ">clockwise around"))
-  page = draw(Recipe { ..easy, hand }, lap_maze(), 16)
+  page = page_of(Recipe { ..easy, hand }, lap_maze(), 16)
   [_, corner] = dice_in(page) else panic("expected two dice")
   expect [corner.top, corner.south, corner.east].sorted() == [1, 2, 3]
   expect corner == if hand == :right { faces_of(1, 2, 3) } else { faces_of(1, 3, 2) }
@@ -34,7 +38,7 @@ test "the corner of 1, 2 and 3 is pictured and named for the hand that's needed"
 
 test "1, 2 and 3 run around the pictured corner the way that the sheet says" {
   hand = each(Hand.all)
-  shapes = shapes_in(draw(Recipe { ..easy, hand }, lap_maze(), 16))
+  shapes = shapes_in(page_of(Recipe { ..easy, hand }, lap_maze(), 16))
   Cube { top, front, right } = cubes_in(shapes)[1]
   [one, two, three] =
     [top, front, right].sorted_by(face => pips_on(face, shapes)) else panic("expected three faces")
@@ -43,19 +47,19 @@ test "1, 2 and 3 run around the pictured corner the way that the sheet says" {
 }
 
 test "a square is as wide as the die" {
-  expect draw(easy, lap_maze(), 19).contains("translate(645 230) scale(1.90)")
+  expect page_of(easy, lap_maze(), 19).contains("translate(645 230) scale(1.90)")
 }
 
 test "the largest board fits on Letter paper, inside margins of half an inch" {
   maze = maze_of("********** ".repeat(10), at(9, 0))
-  expect draw(easy, maze, max_board_size / 10).contains(`width="186.0mm" height="254.0mm"`)
+  expect page_of(easy, maze, max_board_size / 10).contains(`width="186.0mm" height="254.0mm"`)
 }
 
 test "with any die that fits, the same maze is printed whole, and at the die's size" {
   set_time_limit(120s)
   (recipe, maze) = printed(:medium, each(every_side()))
   for die_size in 5..=160 / recipe.side {
-    page = draw(recipe, maze, die_size)
+    page = page_of(recipe, maze, die_size)
     expect_printable(page)
     expect game_in(page) == game_of(maze)
     millimeters = grid_in(shapes_in(page)).square_size() / paper_of(page).units_per_mm
@@ -65,7 +69,7 @@ test "with any die that fits, the same maze is printed whole, and at the die's s
 
 test "columns are lettered and rows are numbered, as on the key" {
   (recipe, maze) = printed(:easy, each(every_side()))
-  shapes = shapes_in(draw(recipe, maze, each(5, 160 / recipe.side)))
+  shapes = shapes_in(page_of(recipe, maze, each(5, 160 / recipe.side)))
   for i in 0..recipe.side {
     expect square_named("{"ABCDEFGHIJ"[i..i + 1]}{i + 1}", shapes) == (i, i)
   }
@@ -92,11 +96,11 @@ test "nothing on the sheet depends on the route" {
 }
 
 fn lines_of(recipe: Recipe, maze: Maze) -> List<Text> {
-  draw(recipe, maze, 16).lines().map(line => "{line}")
+  page_of(recipe, maze, 16).lines().map(line => "{line}")
 }
 
 test "the words about the starting die stand by the faces that they name" {
-  shapes = shapes_in(draw(easy, lap_maze(), 16))
+  shapes = shapes_in(page_of(easy, lap_maze(), 16))
   Cube { top, front, right } = cubes_in(shapes)[0]
   expect text_at(shapes, "1 on top").y < top.bounds.top
   expect text_at(shapes, "2 facing you").y > front.bounds.bottom
@@ -106,14 +110,26 @@ test "the words about the starting die stand by the faces that they name" {
 
 test "the sheet gives the rule that the key follows, and the option for the other hand" {
   (hand, other) = each((Hand.right, "left"), (Hand.left, "right"))
-  words = texts_in(draw(Recipe { ..easy, hand }, lap_maze(), 16)).join(" ")
+  words = texts_in(page_of(Recipe { ..easy, hand }, lap_maze(), 16)).join(" ")
   expect words.contains("only if that number is on top before you tip it. Stars are free")
   expect words.contains("make a sheet with --hand {other}.")
 }
 
+test "a paired sheet names its die, and sends the mirror die to the other sheet" {
+  (hand, other) = each((Hand.right, "left"), (Hand.left, "right"))
+  (recipe, maze) = printed(:medium, 10)
+  caption = Caption { recipe: Recipe { ..recipe, hand, seed: u64.max_value() }, is_paired: true }
+  page = draw(caption, maze, 16)
+  words = texts_in(page).join(" ")
+  expect words.contains("{hand.name}-handed die · made with --hand both")
+  expect words.contains("its mirror image, use the other sheet, for a {other}-handed die.")
+  expect words.count("--hand") == 1
+  expect_printable(page)
+}
+
 test "the start and home are the only squares with an outline, in the color of their word" {
   (recipe, maze) = printed(:hard, 7)
-  shapes = shapes_in(draw(recipe, maze, 16))
+  shapes = shapes_in(page_of(recipe, maze, 16))
   grid = grid_in(shapes)
   outlines = shapes.filter(
     shape => shape.class != "square" and grid.cells.any(cell => cell.bounds == shape.bounds)

@@ -1,0 +1,17 @@
+// What a page says about its maze, which is all that it takes to make that page again.
+import ./recipe { Recipe }
+
+// The recipe's hand is the die that the page is for. A paired page is one of the two that
+// `--hand both` makes, so even a left-handed one comes from the right-handed maze.
+pub data Caption { recipe: Recipe, is_paired: Bool = false }
+
+pub fn Caption.description(self) -> Text {
+  Recipe { level, side, hand, seed } = @recipe
+  pairing = if @is_paired { " · made with --hand both" } else { "" }
+  "Level {level.name} · size {side} · seed {seed} · {hand.name}-handed die{pairing}"
+}
+
+// The hand, as a file's name has it.
+pub fn Caption.hand_name(self) -> Text {
+  if @is_paired { "both-{@recipe.hand.name}" } else { @recipe.hand.name }
+}
