@@ -1,0 +1,21 @@
+import ./player { Game }
+import ./printed { every_side, printed }
+import ./puzzle { certify }
+import ./recipe { Level }
+import ./samples { game_of, lap_maze, turn_of }
+
+test "the moves are rounded down" {
+  puzzle = certify(lap_maze()) else panic("refused")
+  expect puzzle.moves() == 6 and hints_for(puzzle).map(hint => hint.move) == [1, 3, 4]
+}
+
+test "from a hint, a player needs exactly the key's remaining moves" {
+  (_, maze) = printed(each(Level.all), each(every_side()))
+  original = certify(maze) else panic("refused")
+  for puzzle in [original, original.twin()] {
+    for hint in hints_for(puzzle) {
+      resumed = Game { ..game_of(puzzle.maze), start: turn_of(hint.position) }
+      expect resumed.fewest_moves() == puzzle.moves() - hint.move
+    }
+  }
+}
