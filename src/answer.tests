@@ -1,8 +1,8 @@
-// Checks a key against its sheet, from the two pages alone.
+// Checks a key and its hints against their sheet, from the pages alone.
 import ./picture { Shape, shapes_in }
 import ./player { Game, Turn }
 import ./reader {
-  Tile, arrows_in, game_in, grid_in, only, spots_in, square_named, texts_of, tiles_in,
+  Tile, arrows_in, clues_in, game_in, grid_in, only, spots_in, square_named, texts_of, tiles_in,
 }
 
 pub fn expect_key_solves(sheet: Str, key: Str) {
@@ -24,6 +24,20 @@ pub fn expect_key_solves(sheet: Str, key: Str) {
   expect_tiles_follow(squares, tiles)
   expect_map_follows(squares, shapes)
   expect_true_legend(game, shapes)
+}
+
+pub fn expect_hints_help(strip: [Shape], sheet: Str, key: Str) {
+  game = game_in(sheet)
+  tiles = tiles_in(shapes_in(key))
+  moves = tiles.size - 1
+  clues = clues_in(strip)
+  expect clues.map(clue => clue.move) == [moves / 4, moves / 2, 3 * moves / 4]
+  for clue in clues {
+    tile = tiles[clue.move]
+    expect clue.square_name == tile.square_name() and clue.faces == tile.faces()
+    start = Turn { square: square_named(clue.square_name, shapes_in(sheet)), faces: clue.faces }
+    expect Game { ..game, start }.fewest_moves() == moves - clue.move
+  }
 }
 
 fn expect_tiles_follow(squares: [(Int, Int)], tiles: [Tile]) {

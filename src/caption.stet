@@ -1,9 +1,16 @@
 // What a page says about its maze, which is all that it takes to make that page again.
+import markup
 import ./recipe { Recipe }
+import ./svg
 
 // The recipe's hand is the die that the page is for. A paired page is one of the two that
 // `--hand both` makes, so even a left-handed one comes from the right-handed maze.
-pub data Caption { recipe: Recipe, is_paired: Bool = false }
+pub data Caption { recipe: Recipe, is_paired: Bool = false, number: Int? = none }
+
+// Draws "Maze 3" in the top left corner, if the maze is one of a pack.
+pub fn Caption.number_label(self) -> Html {
+  if @number is some(number) { svg.label(50, 85, "Maze {number}", :heading) } else { "" }
+}
 
 pub fn Caption.description(self) -> Text {
   Recipe { level, side, hand, seed } = @recipe

@@ -21,13 +21,21 @@ pub fn expect_printable(page: Str) {
     expect panels.all(panel => panel.holds(shape.bounds) or not panel.overlaps(shape.bounds))
   }
 
-  dice = cubes_in(shapes).map(cube => bounds_of(cube.top.corners + cube.front.corners))
-  expect_apart(dice + shapes.filter(shape => shape.kind is :text).map(shape => shape.bounds))
+  expect_legible(shapes)
 
   // Nothing but the board's own marks and the route is written on the board.
   written = shapes.filter(shape => shape.kind is :text and panels[0].overlaps(shape.bounds))
   expect written.all(shape => shape.class == "square" or shape.class == "spot")
-  expect not dice.any(die => panels[0].overlaps(die))
+  expect not dice_bounds(shapes).any(die => panels[0].overlaps(die))
+}
+
+pub fn expect_legible(shapes: [Shape]) {
+  words = shapes.filter(shape => shape.kind is :text).map(shape => shape.bounds)
+  expect_apart(dice_bounds(shapes) + words)
+}
+
+fn dice_bounds(shapes: [Shape]) -> List<Bounds> {
+  cubes_in(shapes).map(cube => bounds_of(cube.top.corners + cube.front.corners))
 }
 
 pub fn expect_apart(areas: [Bounds]) {

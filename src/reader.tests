@@ -219,3 +219,22 @@ pub fn Tile.faces(self) -> Faces { only(dice_among(@shapes)) }
 fn Tile.text_of(self, class: Str) -> Text {
   only(texts_of(@shapes.filter(shape => shape.class == class)))
 }
+
+pub data Clue { move: Int, square_name: Text, faces: Faces }
+
+// Reads a strip's hints from left to right. A hint is what's below its heading and left of the next
+// one, and its words have to agree with its picture.
+pub fn clues_in(strip: [Shape]) -> List<Clue> {
+  headings =
+    strip.filter(shape => shape.text.starts_with("After move ")).sorted_by(shape => shape.center.x)
+  List.filled_by(headings.size, i => {
+    Bounds { left, bottom, .. } = headings[i].bounds
+    right = headings.get(i + 1)?.bounds.left else F64.infinity()
+    below = strip.filter(shape => shape.bounds.top > bottom and left <= shape.center.x < right)
+    faces = only(dice_among(below))
+    expect texts_of(below)
+      == ["{faces.top} on top", "{faces.south} facing you", "{faces.east} to your right"]
+    [_, _, move, name] = headings[i].text.words().list() else panic("can't read a hint")
+    Clue { move: number(move.trim_suffix(":")), square_name: name, faces }
+  })
+}
