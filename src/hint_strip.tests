@@ -16,7 +16,7 @@ test "a strip's hints are on its key, and can be played from on its sheet" {
   puzzle = certify(maze) else panic("refused")
   caption = Caption { recipe, number: 30, is_paired: true }
   shapes = shapes_in(draw(caption, hints_for(puzzle)).text())
-  expect_hints_help(shapes, sheet.draw(caption, maze, 16), key.draw(caption, puzzle))
+  expect_hints_help(shapes, sheet.draw(caption, maze, 16).xml(), key.draw(caption, puzzle).xml())
 
   expect_legible(shapes)
   expect Bounds { left: 0.0, top: 0.0, right: 1860.0, bottom: F64(height) }.holds(shapes[0].bounds)

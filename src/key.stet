@@ -17,12 +17,13 @@ const strip_top = map_top + map_size + 40
 // With a printer's usual margins, this fits on both A4 and Letter.
 const page_height = 2540
 
-pub fn draw(caption: Caption, puzzle: Puzzle) -> Text uses nothing {
+pub fn draw(caption: Caption, puzzle: Puzzle) -> Html uses nothing {
   claim before die_picture.draw(die, _) { is_real(die, puzzle.hand) }
 
   steps = steps_of(puzzle.route)
   square = map_size / puzzle.maze.side()
   parts = [
+    caption.number_label(),
     placed(80, map_top, square, route_map.draw(puzzle.maze, steps)),
     placed(1330, map_top + 35, 100, legend(puzzle)),
     placed(20, strip_top, 100, step_strip.draw(steps, page_width - 40, page_height - strip_top)),

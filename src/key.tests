@@ -12,12 +12,12 @@ import ./sheet
 const easy = Recipe { level: :easy, side: 5, hand: :right, seed: 3 }
 
 test "the key counts the moves, and names a square that has to be revisited" {
-  texts = texts_in(draw(Caption { recipe: easy }, certify(lap_maze()) else panic("refused")))
+  texts = texts_in(draw(Caption { recipe: easy }, certify(lap_maze()) else panic("refused")).xml())
   expect texts.has("Home in 6 moves") and texts.has("back to square A3.")
 }
 
 test "the key says which visit each step is" {
-  texts = texts_in(draw(Caption { recipe: easy }, certify(lap_maze()) else panic("refused")))
+  texts = texts_in(draw(Caption { recipe: easy }, certify(lap_maze()) else panic("refused")).xml())
   expect texts.filter(text => text.starts_with("visit"))
     == ["visit 1 of 2", "visit 1 of 2", "visit 2 of 2", "visit 2 of 2"]
 }
@@ -28,15 +28,15 @@ test "someone with only the two pages gets home by the key, in the fewest moves"
   recipe = Recipe { level, side: level.usual_side, hand: each(Hand.all), seed: 11 }
   puzzle = generate(recipe)
   expect_key_solves(
-    sheet.draw(Caption { recipe }, puzzle.maze, 16),
-    draw(Caption { recipe }, puzzle),
+    sheet.draw(Caption { recipe }, puzzle.maze, 16).xml(),
+    draw(Caption { recipe }, puzzle).xml(),
   )
 }
 
 test "at every level and size, the key solves its sheet and can all be seen" {
   set_time_limit(120s)
   (recipe, maze) = printed(each(Level.all), each(every_side()))
-  page = draw(Caption { recipe }, certify(maze) else panic("refused"))
-  expect_key_solves(sheet.draw(Caption { recipe }, maze, 16), page)
+  page = draw(Caption { recipe }, certify(maze) else panic("refused")).xml()
+  expect_key_solves(sheet.draw(Caption { recipe }, maze, 16).xml(), page)
   expect_printable(page)
 }

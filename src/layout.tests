@@ -6,13 +6,17 @@ import ./reader { cubes_in, grid_in, tiles_in }
 const printable_width = 186.0
 const printable_height = 254.0
 
-pub fn expect_printable(page: Str) {
+pub fn expect_fits_paper(page: Str) {
   paper = paper_of(page)
   expect paper.bounds.right / paper.units_per_mm <= printable_width
   expect paper.bounds.bottom / paper.units_per_mm <= printable_height
 
+  expect shapes_in(page).filter(shape => not paper.bounds.holds(shape.bounds)).is_empty()
+}
+
+pub fn expect_printable(page: Str) {
+  expect_fits_paper(page)
   shapes = shapes_in(page)
-  expect shapes.filter(shape => not paper.bounds.holds(shape.bounds)).is_empty()
 
   // The first shape is the background. Any other is within the board or a tile, or clear of it.
   panels = [grid_in(shapes).bounds][..] + tiles_in(shapes).map(tile => tile.frame.bounds)

@@ -96,8 +96,8 @@ fn save_pages(out: cli.File?, made: Handout, die_size: Int) {
   // The name has the whole caption, so one maze never replaces another.
   Recipe { level, side, seed, .. } = made.caption.recipe
   name = "{level.name}-{side}x{side}-{seed}-{made.caption.hand_name()}"
-  save(out, "{name}-sheet", sheet.draw(made.caption, made.puzzle.maze, die_size))
-  save(out, "{name}-key", key.draw(made.caption, made.puzzle))
+  save(out, "{name}-sheet", sheet.draw(made.caption, made.puzzle.maze, die_size).xml())
+  save(out, "{name}-key", key.draw(made.caption, made.puzzle).xml())
 }
 
 fn save(out: cli.File?, name: Str, page: Str) {

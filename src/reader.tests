@@ -220,6 +220,23 @@ fn Tile.text_of(self, class: Str) -> Text {
   only(texts_of(@shapes.filter(shape => shape.class == class)))
 }
 
+// Returns a booklet's pages, each as an SVG file.
+pub fn pages_in(booklet: Str) -> List<Text> {
+  pieces = booklet.split_text("<svg ").list()
+  pieces[1..].map(piece => "<svg {piece.cut_text("</svg>").0}</svg>\n")
+}
+
+// Returns what's on each strip once it's cut out, from the top. No cut goes through anything.
+pub fn strips_in(page: Str) -> List<List<Shape>> {
+  shapes = shapes_in(page)[1..]
+  cuts = shapes.filter(shape => shape.class == "cut").sorted_by(cut => cut.center.y)
+  for shape in shapes {
+    expect cuts.count(cut => cut.bounds.holds(shape.bounds)) == 1
+  }
+
+  cuts.map(cut => shapes_on(cut, shapes))
+}
+
 pub data Clue { move: Int, square_name: Text, faces: Faces }
 
 // Reads a strip's hints from left to right. A hint is what's below its heading and left of the next

@@ -13,7 +13,7 @@ pub const max_board_size = 160
 const board_top = 230
 
 // A square is exactly as wide as the die, so that each tip lands on the next one.
-pub fn draw(caption: Caption, maze: Maze, die_size: Int) -> Text uses nothing {
+pub fn draw(caption: Caption, maze: Maze, die_size: Int) -> Html uses nothing {
   // It never tries a move, so it can't find the route for itself.
   claim Die.tipped never called
   claim before die_picture.draw(die, _) {
@@ -25,6 +25,7 @@ pub fn draw(caption: Caption, maze: Maze, die_size: Int) -> Text uses nothing {
   board_left = (page_width - board_size) / 2
   rules_top = board_top + board_size + 100
   parts = [
+    caption.number_label(),
     placed(board_left, board_top, square, board.draw(maze)),
     placed(board_left, board_top, 100, coordinates(maze.side(), square)),
     placed(60, rules_top, 100, starting_die(maze.start.die)),

@@ -13,7 +13,7 @@ import ./samples { game_of, lap_maze, maze_of, at }
 const easy = Recipe { level: :easy, side: 5, hand: :right, seed: 3 }
 
 fn page_of(recipe: Recipe, maze: Maze, die_size: Int) -> Text {
-  draw(Caption { recipe }, maze, die_size)
+  draw(Caption { recipe }, maze, die_size).xml()
 }
 
 test "the sheet shows the maze, and its die in a picture and in words" {
@@ -119,7 +119,7 @@ test "a paired sheet names its die, and sends the mirror die to the other sheet"
   (hand, other) = each((Hand.right, "left"), (Hand.left, "right"))
   (recipe, maze) = printed(:medium, 10)
   caption = Caption { recipe: Recipe { ..recipe, hand, seed: u64.max_value() }, is_paired: true }
-  page = draw(caption, maze, 16)
+  page = draw(caption, maze, 16).xml()
   words = texts_in(page).join(" ")
   expect words.contains("{hand.name}-handed die · made with --hand both")
   expect words.contains("its mirror image, use the other sheet, for a {other}-handed die.")

@@ -1,4 +1,4 @@
-// What both pages are drawn with. A page's unit is a tenth of a millimeter.
+// What the pages are drawn with. A page's unit is a tenth of a millimeter.
 import markup
 
 // With a printer's usual margins, this fits on both A4 and Letter.
@@ -46,17 +46,22 @@ pub fn placed(x: Int, y: Int, size: Int, drawing: Html) -> Html {
 
 pub fn scale(percent: Int) -> Text { (F64(percent) / 100.0).to_fixed(2) }
 
-// Returns a whole SVG file, with its title and subtitle drawn at the top.
-pub fn page(title: Str, subtitle: Str, height: Int, parts: [Html]) -> Text {
+// Returns a whole picture, with its title and subtitle drawn at the top.
+pub fn page(title: Str, subtitle: Str, height: Int, parts: [Html]) -> Html {
   middle = page_width / 2
-  file: Html = """
+  top = [label(middle, 105, title, :title, :middle), label(middle, 170, subtitle, :body, :middle)]
+  picture("{title}: {subtitle}", height, top[..] + parts)
+}
+
+// Returns an svg element of true size, which can be a file of its own or a page of a booklet.
+pub fn picture(name: Str, height: Int, parts: [Html]) -> Html {
+  """
     <svg xmlns="http://www.w3.org/2000/svg" width="{millimeters(page_width)}" height="{millimeters(height)}" viewBox="0 0 {page_width} {height}" font-family="Helvetica, Arial, sans-serif" stroke-linejoin="round" stroke-linecap="round">
-    <title>{title}: {subtitle}</title>
+    <title>{name}</title>
     <rect width="{page_width}" height="{height}" fill="white"/>
-    {label(middle, 105, title, :title, :middle)}{label(middle, 170, subtitle, :body, :middle)}{parts}</svg>
+    {parts}</svg>
 
     """
-  file.xml()
 }
 
 fn millimeters(units: Int) -> Text { "{units / 10}.{units % 10}mm" }
