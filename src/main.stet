@@ -1,27 +1,33 @@
 import cli
 import io
+import ./booklet
 import ./caption { Caption }
 import ./die { Hand, is_real }
 import ./die_picture
 import ./generate { NoMazeFound }
 import ./handout { Handout }
 import ./key
+import ./pack { Counts }
 import ./recipe { Level, Recipe, Side }
 import ./sheet
 
-// Makes a maze for a real die, and saves its sheet and its key as SVG.
+// Makes a maze for a real die, and saves its sheet and its key as SVG, or a pack of mazes as HTML.
 data Options {
-  level: Level = :medium,
+  pack: Counts?,           // how many easy, medium and hard mazes to put in booklets, with hints
+  level: Level?,           // for a single maze (default: medium)
   size: Side?,             // squares along a side, which is 5, 6 or 7 by level
   seed: u64?,              // the same seed and options give the same maze (default: random)
   hand: Hands = :right,    // right if your die's 1, 2 and 3 run counterclockwise, or both for twins
   die_size: DieSize = 16,  // your die's width in millimeters
   out: cli.File?,          // the folder to save in (default: this one)
 }
-  where (size else level.usual_side) * die_size <= sheet.max_board_size,
+  where pack is none or level is none, "--level can't be given with --pack, which sets the levels",
+    pack is none or (seed else 0) <= 999_999_999, "--seed can be at most 999999999 with --pack",
+    (size else hardest_level(level, pack).usual_side) * die_size <= sheet.max_board_size,
     "the board doesn't fit on a page: --size times --die-size can be at most 160"
 
 Options is cli.Cli {
+  pack as "--pack E,M,H",
   level as "-l --level",
   size as "--size N",
   seed as "-s --seed N",
@@ -42,8 +48,19 @@ type DieSize = Int where 5 <= it <= 32
 
 // A seed that the program picks is short, since a player may have to type it from the page.
 const random_seeds = 1_000_000
+const random_pack_seeds = 10_000
 
-fn run(options: Options) {
+// The hardest level that's asked for, which has the largest usual board.
+fn hardest_level(level: Level?, pack: Counts?) -> Level {
+  if pack is some(counts) { counts.hardest() } else { level else :medium }
+}
+
+fn Options.caption(self, level: Level, seed: u64, number: Int?) -> Caption {
+  recipe = Recipe { level, side: @size else level.usual_side, hand: @hand.first, seed }
+  Caption { recipe, is_paired: @hand == :both, number }
+}
+
+fn run_single(options: Options) {
   // One maze is made, as it was asked for, and every page is drawn from it or from its twin.
   claim generate.generate.calls.size <= 1
   claim before generate.generate(asked) { follows(asked, options) }
@@ -55,24 +72,22 @@ fn run(options: Options) {
   claim never uses sheet.draw except [save_pages]
   claim never uses key.draw except [save_pages]
 
-  recipe = Recipe {
-    level: options.level,
-    side: options.size else options.level.usual_side,
-    hand: options.hand.first,
-    seed: options.seed else u64(Random.below(random_seeds)),
-  }
-
-  made = handout.make(Caption { recipe, is_paired: options.hand == :both })
+  seed = options.seed else u64(Random.below(random_seeds))
+  made = handout.make(options.caption(options.level else :medium, seed, none))
   if options.out is some(folder) { io.make_folders(folder.path()) }
   save_pages(options.out, made, options.die_size)
   if options.hand == :both { save_pages(options.out, made.twin(), options.die_size) }
 }
 
 spec fn follows(recipe: Recipe, options: Options) -> Bool {
-  recipe.level == options.level
-    and recipe.hand == (if options.hand == :left { Hand.left } else { Hand.right })
-    and recipe.side == (options.size else options.level.usual_side)
+  recipe.level == (options.level else :medium)
+    and has_size_and_hand(recipe, options)
     and if options.seed is some(seed) { recipe.seed == seed } else { recipe.seed < 1_000_000 }
+}
+
+spec fn has_size_and_hand(recipe: Recipe, options: Options) -> Bool {
+  recipe.side == (options.size else recipe.level.usual_side)
+    and recipe.hand == (if options.hand == :left { Hand.left } else { Hand.right })
 }
 
 spec fn is_asked_for(drawn: Handout, made: Handout, options: Options) -> Bool {
@@ -96,14 +111,58 @@ fn save_pages(out: cli.File?, made: Handout, die_size: Int) {
   // The name has the whole caption, so one maze never replaces another.
   Recipe { level, side, seed, .. } = made.caption.recipe
   name = "{level.name}-{side}x{side}-{seed}-{made.caption.hand_name()}"
-  save(out, "{name}-sheet", sheet.draw(made.caption, made.puzzle.maze, die_size).xml())
-  save(out, "{name}-key", key.draw(made.caption, made.puzzle).xml())
+  save(out, "{name}-sheet.svg", sheet.draw(made.caption, made.puzzle.maze, die_size).xml())
+  save(out, "{name}-key.svg", key.draw(made.caption, made.puzzle).xml())
+}
+
+type MissingMaze { number: Int }
+
+fn run_pack(options: Options, counts: Counts) {
+  seed = options.seed else u64(Random.below(random_pack_seeds))
+  mazes = make_pack(options, counts, seed)
+  if options.out is some(folder) { io.make_folders(folder.path()) }
+  for index, made in mazes {
+    Recipe { level, side, seed: own_seed, .. } = made.caption.recipe
+    Console.print(
+      "{index + 1}: {level.name} {side}x{side}, seed {own_seed}, {made.puzzle.moves()} moves"
+    )
+  }
+
+  size = if options.size is some(side) { "{side}x{side}-" } else { "" }
+  name = "pack-{counts.easy}-{counts.medium}-{counts.hard}-{size}{seed}"
+  save_booklets(options.out, name, mazes, options.die_size)
+  if options.hand == :both {
+    save_booklets(options.out, name, mazes.map(made => made.twin()), options.die_size)
+  }
+}
+
+fn make_pack(options: Options, counts: Counts, seed: u64) -> List<Handout> uses nothing {
+  var mazes = List<Handout>()
+  for index, level in counts.levels() {
+    number = index + 1
+    caption = options.caption(level, 100 * seed + u64(number), number)
+    made = handout.make(caption) catch NoMazeFound(_) { fail MissingMaze { number } }
+    mazes.push(made)
+  }
+
+  mazes
+}
+
+fn save_booklets(out: cli.File?, pack_name: Str, mazes: [Handout], die_size: Int) {
+  name = "{pack_name}-{mazes[0].caption.hand_name()}"
+  save(out, "{name}-sheets.html", booklet.sheets(mazes, die_size))
+  save(out, "{name}-hints.html", booklet.hint_strips(mazes))
+  save(out, "{name}-keys.html", booklet.keys(mazes))
 }
 
 fn save(out: cli.File?, name: Str, page: Str) {
-  path: Path = if out is some(folder) { "{folder.path()}/{name}.svg" } else { "./{name}.svg" }
+  path: Path = if out is some(folder) { "{folder.path()}/{name}" } else { "./{name}" }
   io.save(path, page)
   Console.print("{path}")
+}
+
+fn run(options: Options) {
+  if options.pack is some(counts) { run_pack(options, counts) } else { run_single(options) }
 }
 
 fn main() -> u8 {
@@ -111,6 +170,8 @@ fn main() -> u8 {
   run(options) catch failure {
     return match failure {
       NoMazeFound(_) => io.report(1, "roll-home: this seed gave no maze, so try another")
+      MissingMaze(missing) =>
+        io.report(1, "roll-home: maze {missing.number} wasn't found, so try another seed")
       io.Error(e) => io.report(1, "roll-home: {e}")
     }
   }

@@ -1,9 +1,9 @@
 // These tests run the real main on a simulated machine.
 import server/scenarios { CommandResult, main_host, read_file, run_command, write_file }
-import ./answer { expect_key_solves }
+import ./answer { expect_hints_help, expect_key_solves }
 import ./player { faces_of }
 import ./printed { printed }
-import ./reader { dice_in, game_in, only, texts_in }
+import ./reader { Clue, clues_in, dice_in, game_in, only, pages_in, strips_in, texts_in, texts_of }
 import ./samples { game_of }
 
 fn with_tool(scene: fn()) { scenarios.run(main, autostart: false, scene) }
@@ -154,4 +154,139 @@ test "a full disk is reported, and leaves the pages from an earlier run whole" w
     expect outcome.exit_code == 1 and outcome.stdout == "" and outcome.stderr.contains("full")
     expect [saved("easy-5x5-1-right-sheet.svg"), saved("easy-5x5-1-right-key.svg")] == pages
   })
+}
+
+// Returns what the command prints for a pack's files, and checks that it saved those and no others.
+fn booklets_saved(names: [Str]) -> Text {
+  paths = names.flat_map(name => ["sheets", "hints", "keys"].map(kind => "{name}-{kind}.html"))
+  expect saved_files().sorted() == paths.map(path => "{path.trim_prefix("./")}").sorted()
+  paths.map(path => "{path}\n").join("")
+}
+
+fn saved_files() -> List<Text> {
+  var names = List<Text>()
+  main_host().edit_disk(disk => { names = disk.files.keys() })
+  names
+}
+
+test "a pack prints its mazes, and saves three booklets for each die" with scenarios {
+  set_time_limit(120s)
+  (options, mazes, name, hands) = each(
+    (
+      "--pack 2,1,1 --seed 7",
+      "1: easy 5x5, seed 701, 16 moves\n2: easy 5x5, seed 702, 16 moves\n3: medium 6x6, seed 703, 30 moves\n4: hard 7x7, seed 704, 48 moves\n",
+      "./pack-2-1-1-7",
+      "right",
+    ),
+    (
+      "--pack 0,0,2 --seed 0 --size 5 --hand left --out club",
+      "1: hard 5x5, seed 1, 32 moves\n2: hard 5x5, seed 2, 31 moves\n",
+      "club/pack-0-0-2-5x5-0",
+      "left",
+    ),
+    (
+      "--pack 1,1,0 --seed 7 --hand both",
+      "1: easy 5x5, seed 701, 16 moves\n2: medium 6x6, seed 702, 30 moves\n",
+      "./pack-1-1-0-7",
+      "both-right both-left",
+    ),
+    (
+      "--pack 1,0,0 --seed 999999999 --die-size 32",
+      "1: easy 5x5, seed 99999999901, 16 moves\n",
+      "./pack-1-0-0-999999999",
+      "right",
+    ),
+  )
+
+  with_tool(() => {
+    outcome = run_command(options)
+    names = hands.words().map(hand => "{name}-{hand}")
+    expect outcome == CommandResult { stdout: "{mazes}{booklets_saved(names)}" }
+  })
+}
+
+test "easy seed 701 has the hints that the owner worked out" with scenarios {
+  with_tool(() => {
+    expect run_command("--pack 1,0,0 --seed 7").exit_code == 0
+    page = only(pages_in(saved("pack-1-0-0-7-right-hints.html")))
+    expect clues_in(only(strips_in(page))) == [
+      Clue { move: 4, square_name: "D3", faces: faces_of(2, 4, 6) },
+      Clue { move: 8, square_name: "A4", faces: faces_of(1, 5, 4) },
+      Clue { move: 12, square_name: "C2", faces: faces_of(2, 4, 6) },
+    ]
+  })
+}
+
+test "maze k is the same in all three booklets, and when it's made alone from its caption"
+    with scenarios {
+  set_time_limit(120s)
+  (hand, name) = each(("left", "left"), ("both", "both-right"), ("both", "both-left"))
+  with_tool(() => {
+    expect run_command("--pack 1,1,0 -s 3 --size 5 --hand {hand} --die-size 20").exit_code == 0
+    sheets = pages_in(saved("pack-1-1-0-5x5-3-{name}-sheets.html"))
+    strips = strips_in(only(pages_in(saved("pack-1-1-0-5x5-3-{name}-hints.html"))))
+    keys = pages_in(saved("pack-1-1-0-5x5-3-{name}-keys.html"))
+    expect sheets.size == 2 and strips.size == 2 and keys.size == 2
+    for i, level in ["easy", "medium"] {
+      expect_key_solves(sheets[i], keys[i])
+      expect_hints_help(strips[i], sheets[i], keys[i])
+
+      pairing = if hand == "both" { " · made with --hand both" } else { "" }
+      caption =
+        "Level {level} · size 5 · seed {301 + i} · {name.trim_prefix("both-")}-handed die{pairing}"
+      for texts in [texts_in(sheets[i]), texts_of(strips[i]), texts_in(keys[i])] {
+        expect texts.has("Maze {i + 1}") and texts.has(caption)
+      }
+
+      expect run_command("-l {level} --size 5 -s {301 + i} --hand {hand} --die-size 20").exit_code
+        == 0
+      for (kind, page) in [("sheet", sheets[i]), ("key", keys[i])] {
+        alone = saved("{level}-5x5-{301 + i}-{name}-{kind}.svg")
+        expect page.lines().filter(line => not line.contains(">Maze {i + 1}<")) == alone.lines()
+      }
+    }
+  })
+}
+
+test "a pack with a random seed can be made again from its name" with scenarios {
+  with_tool(() => {
+    outcome = run_command("--pack 1,0,0")
+    seed = outcome.stdout.lines()[1].split('-').get(4)?.to_int() else panic("no seed")
+    expect seed < 10_000 and run_command("--pack 1,0,0 -s {seed}") == outcome
+  })
+}
+
+test "a wrong pack is refused, and nothing is saved" with scenarios {
+  bad_counts = [
+    "10,10,11", "0,0,0", "31,0,0", "1,1", "1,1,1,1", "1,1,1,", "1,,1", "-1,1,1", "+1,1,1",
+    "1.5,0,0", "a,b,c", "9223372036854775807,9223372036854775807,3",
+  ]
+  others = [
+    ("--pack 1,1,1 --seed 7 --level medium", "--level"),
+    ("--pack 1,0,0 --seed 1000000000", "--seed"),
+    ("--pack 1,0,0 --seed 18446744073709551615", "--seed"),
+    ("--pack 1,0,1 --seed 7 --die-size 25", "doesn't fit"),
+    ("--pack 1,1,0 --die-size 27", "doesn't fit"),
+    ("--pack 1,0,0 --size 10 --die-size 17", "doesn't fit"),
+  ]
+
+  with_tool(() => {
+    for counts in bad_counts {
+      expect_refused("--pack {counts}", "--pack must be three counts")
+    }
+
+    for (options, message) in others { expect_refused(options, message) }
+  })
+}
+
+fn expect_refused(options: Str, message: Str) {
+  outcome = run_command("{options} --out club")
+  expect outcome.exit_code == 2 and outcome.stdout == "" and outcome.stderr.contains(message)
+  expect saved_files().is_empty()
+}
+
+test "the die only has to fit the boards that are in the pack" with scenarios {
+  set_time_limit(120s)
+  options = each("--pack 0,1,0 --die-size 26", "--pack 0,0,1 --size 5 --die-size 32")
+  with_tool(() => { expect run_command("{options} -s 0").exit_code == 0 })
 }
