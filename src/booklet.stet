@@ -15,6 +15,8 @@ pub fn sheets(pack: [Handout], die_size: Int) -> Text uses nothing {
     size == die_size and any made in pack { named == made.caption and maze == made.puzzle.maze }
   }
 
+  claim key.draw never called and hint_strip.draw never called
+
   bind("Sheets", pack.map(made => sheet.draw(made.caption, made.puzzle.maze, die_size)))
 }
 

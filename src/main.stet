@@ -94,7 +94,8 @@ spec fn is_asked_for(drawn: Handout, made: Handout, options: Options) -> Bool {
   drawn.caption.is_paired == (options.hand == :both)
     and (drawn == made
       or options.hand == :both
-        and drawn.caption.recipe == Recipe { ..made.caption.recipe, hand: :left })
+        and drawn.caption
+          == Caption { ..made.caption, recipe: Recipe { ..made.caption.recipe, hand: :left } })
 }
 
 fn save_pages(out: cli.File?, made: Handout, die_size: Int) {
@@ -118,6 +119,26 @@ fn save_pages(out: cli.File?, made: Handout, die_size: Int) {
 type MissingMaze { number: Int }
 
 fn run_pack(options: Options, counts: Counts) {
+  // The mazes are made once, and nothing is printed or saved unless they're all found.
+  claim make_pack.calls.size <= 1
+  claim before Console.print(_) { make_pack returned _ }
+  claim before io.make_folders(_) { make_pack returned _ }
+  claim before io.save(_, _) { make_pack returned _ }
+
+  // Each set of booklets has the mazes that were asked for, or else their twins, in order.
+  claim before make_pack(asked, wanted, seed) {
+    identical(asked, options)
+      and wanted == counts
+      and if options.seed is some(given) { seed == given } else { seed < 10_000 }
+  }
+
+  claim before save_booklets(_, _, drawn, die_size) {
+    die_size == options.die_size and any make_pack(_, _, _) returned mazes {
+      drawn.size == mazes.size
+        and every i in 0..mazes.size { is_asked_for(drawn[i], mazes[i], options) }
+    }
+  }
+
   seed = options.seed else u64(Random.below(random_pack_seeds))
   mazes = make_pack(options, counts, seed)
   if options.out is some(folder) { io.make_folders(folder.path()) }
@@ -137,8 +158,20 @@ fn run_pack(options: Options, counts: Counts) {
 }
 
 fn make_pack(options: Options, counts: Counts, seed: u64) -> List<Handout> uses nothing {
+  claim if succeeds {
+    result.size == counts.easy + counts.medium + counts.hard
+      and every i in 0..result.size { is_maze_k(result[i].caption, i + 1, options, counts, seed) }
+  }
+
+  claim every handout.make(asked) failed _ {
+    fails MissingMaze(missing) and asked.number == missing.number
+  }
+
   var mazes = List<Handout>()
   for index, level in counts.levels() {
+    invariant mazes.size == index
+    invariant every i in 0..index { is_maze_k(mazes[i].caption, i + 1, options, counts, seed) }
+
     number = index + 1
     caption = options.caption(level, 100 * seed + u64(number), number)
     made = handout.make(caption) catch NoMazeFound(_) { fail MissingMaze { number } }
@@ -148,7 +181,34 @@ fn make_pack(options: Options, counts: Counts, seed: u64) -> List<Handout> uses 
   mazes
 }
 
+spec fn is_maze_k(caption: Caption, k: Int, options: Options, counts: Counts, seed: Int) -> Bool {
+  level = if k <= counts.easy {
+    Level.easy
+  } else if k <= counts.easy + counts.medium {
+    Level.medium
+  } else {
+    Level.hard
+  }
+
+  caption.number is some(number)
+    and number == k
+    and caption.recipe.level == level
+    and caption.recipe.seed == 100 * seed + k
+    and has_size_and_hand(caption.recipe, options)
+    and caption.is_paired == (options.hand == :both)
+}
+
 fn save_booklets(out: cli.File?, pack_name: Str, mazes: [Handout], die_size: Int) {
+  // All three are drawn from the same mazes.
+  claim before booklet.sheets(drawn, size) { drawn == mazes and size == die_size }
+  claim before booklet.hint_strips(drawn) { drawn == mazes }
+  claim before booklet.keys(drawn) { drawn == mazes }
+
+  // No die in them is the mirror image of the one that their mazes name.
+  claim before die_picture.draw(die, _) {
+    any made in mazes { is_real(die, made.caption.recipe.hand) }
+  }
+
   name = "{pack_name}-{mazes[0].caption.hand_name()}"
   save(out, "{name}-sheets.html", booklet.sheets(mazes, die_size))
   save(out, "{name}-hints.html", booklet.hint_strips(mazes))

@@ -30,5 +30,8 @@ pub fn Counts.levels(self) -> List<Level> {
 }
 
 pub fn Counts.hardest(self) -> Level {
+  claim @levels().has(result)
+  claim every level in @levels() { level.usual_side <= result.usual_side }
+
   if @hard > 0 { :hard } else if @medium > 0 { :medium } else { :easy }
 }
