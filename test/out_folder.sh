@@ -55,4 +55,12 @@ for option in "" --out=. --out=../home; do
     || complain "with '$option', a link at the sheet's name wasn't refused"
 done
 
+# A pack's booklets can be saved here, and through a link.
+for folder in "" Documents; do
+  make_tree
+  (cd "$top/home" && "$PROGRAM" --pack 1,0,0 --seed 1 ${folder:+--out $folder} > /dev/null) \
+    && test -s "$top/home/$folder/pack-1-0-0-1-right-keys.html" \
+    || complain "a pack wasn't saved in '$folder'"
+done
+
 test $failures = 0

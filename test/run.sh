@@ -27,3 +27,11 @@ code=0
 "$PROGRAM" --size 11 2> error || code=$?
 test $code = 2
 grep -q -- '--size must be 5 to 10' error
+
+# A pack of 30 has each maze once in each booklet, in order. slow/largest_pack.sh has larger boards.
+"$PROGRAM" --pack 28,1,1 --seed 999999999 --hand both --out club > printed
+test "$(wc -l < printed)" = 36
+seq 30 > numbers
+for booklet in $(tail -n +31 printed); do
+  sed -n 's/.*>Maze \([0-9]*\)<.*/\1/p' "$booklet" | diff numbers -
+done
