@@ -4,12 +4,21 @@ A maker of mazes for a real die. You tip the die over one edge at a time, and it
 numbered square only if that number is on top before the move. Stars are free. The way home loops
 back through old squares, with the die turned differently.
 
-Each run saves two SVG pages, which fit on A4 or Letter, and prints their names:
+A single maze is saved as two SVG pages, which fit on A4 or Letter:
 
-- **The sheet** has the board, the rules, how to set the die down, and which of the two mirror-image
-  dice it needs. Printed at 100%, a square is as wide as the die.
+- **The sheet** has the board with its columns and rows named, the rules, how to set the die down,
+  and which of the two mirror-image dice it needs. Printed at 100%, a square is as wide as the die.
 - **The key** has a shortest route, with a separate spot for each visit to a square, and a picture
   of the die after every move.
+
+A pack for a class or club is saved as three HTML booklets, to print from a browser at 100%:
+
+- **Sheets** and **keys** are those same pages, marked "Maze 1", "Maze 2" and so on.
+- **Hints** has a strip to cut out for each maze, four to a page. A strip shows where the die is,
+  and how it sits, after a quarter, half and three quarters of the key's moves.
+
+If your players' dice differ, `--hand both` saves a second set of files with each maze's left-handed
+twin, which has every 3 and 4 exchanged and the same route.
 
 ## Running it
 
@@ -17,31 +26,44 @@ Each run saves two SVG pages, which fit on A4 or Letter, and prints their names:
     tmp/main                                        # a new medium maze, in this folder
     tmp/main --level hard --seed 7 --out mazes      # mazes/hard-7x7-7-right-sheet.svg and -key.svg
     tmp/main --level easy --hand left --die-size 19
+    tmp/main --pack 4,2,1 --seed 7                  # pack-4-2-1-7-right-sheets.html, -hints, -keys
+    tmp/main --pack 4,2,1 --hand both --out club
 
 | Option | Default | |
 |-|-|-|
+| `--pack` | | `E,M,H`: that many easy, medium and hard mazes, 1 to 30 in all. It can't be given with `--level` |
 | `-l`, `--level` | `medium` | `easy`, `medium` or `hard`: about 15, 30 or 49 moves at the usual size |
 | `--size` | 5, 6 or 7, by level | Squares along a side, from 5 to 10. A larger board has a longer route |
-| `-s`, `--seed` | random | Both pages show the level, size, seed and hand, which make the same maze again |
-| `--hand` | `right` | `right` if 1, 2 and 3 run counterclockwise around their corner, as on most Western dice, or else `left` |
+| `-s`, `--seed` | random | Every page and strip shows the level, size, seed and hand, which make the same maze again. A pack's seed S is at most 999,999,999, and its maze k has the seed 100×S+k |
+| `--hand` | `right` | `right` if 1, 2 and 3 run counterclockwise around their corner, as on most Western dice, or else `left`, or `both` |
 | `--die-size` | 16 | The die's width in millimeters, from 5 to 32. The board can be up to 160 mm wide |
 | `-o`, `--out` | `.` | The folder to save in, which is made if it's missing |
 
-It exits with 2 for a wrong option, and with 1 if it can't find a maze or save a page.
+It prints a line for each maze of a pack, and then the files' names. It exits with 2 for a wrong
+option, and with 1 if it can't find a maze or save a file.
 
 ## How sure it is
 
 **Proved,** for every run that makes a maze:
 - A tip turns the die as it would a solid cube, and never into its mirror image.
 - A move is allowed exactly when the rule above allows it.
-- One maze is made, from the options that you gave. Both pages are drawn from it, and every die
-  that's to be pictured on them is of the hand that you asked for.
+- A single maze is made once, from the options that you gave. Its pages are drawn from it, or with
+  `--hand both` from it or its twin. Every die that's to be pictured is of the hand that they name.
+- A pack's maze k has the level, size, hand and seed described above, and is the maze that those
+  give alone. The three booklets are given the same mazes, and each sheet, key and strip is drawn
+  from the maze that it names.
+- Nothing of a pack is printed or saved unless all its mazes are found.
+- A twin is its maze with every 3 and 4 exchanged, for a real left-handed die. It has the same
+  route, square for square. Whatever is proved or checked here of a maze's board and route holds for
+  its twin too.
+- The hints come after a quarter, half and three quarters of the moves, rounded down. From each, the
+  rest of the key gets your die home, and nothing gets it home in fewer moves.
 - The board has the size that you asked for. The start is a free square in the bottom row's left
   half, and home is a numbered one in the top row's right half.
 - Two visits to one square never get the same visit number.
-- Drawing the sheet never tips a die.
+- Drawing a sheet never tips a die, and the sheets booklet never draws a key or a strip.
 - The maze depends on nothing outside the program but its level, size, hand and seed. A seed that
-  the program picks is below 1,000,000.
+  the program picks is below 1,000,000, or 10,000 for a pack.
 
 The proofs stop at what the drawing functions are given. They say nothing of where the ink goes or
 of what's saved, and they don't show that a maze is ever found. src/rules.stet has the limits that
@@ -59,17 +81,25 @@ one is never saved: the program looks for another, or stops.
 
 **Only tested:**
 - That the search finds a maze, and that it has enough false trails and few squares that can't be
-  entered. A separate model of a player measures those, along with the maze's other rules.
+  entered. A separate model of a player measures those, along with the maze's other rules, for
+  twins too.
 - That a seed gives the maze that it always has. One seed is pinned for each level and size, in
   src/printed.tests, so a change that only affects rare seeds could get past.
 - That the pages show the maze and the route that were checked, and that the key names the right
   square to come back to. The tests work out where each shape lands on the page, read the board,
   dice, spots, arrows and tiles from that, and play the key against its sheet by the model. They do
   so for the files that the command saves too.
-- That the sheet gives nothing of the route away.
+- That a strip shows its hints, in pictures and words that agree with the key, and nothing more.
+- That a booklet has every maze once and in order, and that `--hand both` saves both sets of files.
+- That a sheet, or the sheets booklet, gives nothing of a route away.
+- That the booklets print at true size on A4 and Letter, with nothing split and no blank page. That's
+  tried in Chromium, and in no other browser.
 - That a square prints at the die's size, that everything is on the page, and that the board, tiles,
   dice and words don't overlap. The tests have no font, so they estimate how wide a text is.
 - Reading the options, and saving the files, including in a linked folder, and that a full disk is
   reported.
+
+The message for a maze that isn't found has no test, since no seed is known to cause it.
+slow/largest_pack.sh runs the largest pack, and isn't part of `stet test`.
 
 Nothing has been tried on paper with a real die.
