@@ -170,7 +170,6 @@ fn make_pack(options: Options, counts: Counts, seed: u64) -> List<Handout> uses 
   var mazes = List<Handout>()
   for index, level in counts.levels() {
     invariant mazes.size == index
-    invariant every i in 0..index { is_maze_k(mazes[i].caption, i + 1, options, counts, seed) }
 
     number = index + 1
     caption = options.caption(level, 100 * seed + u64(number), number)

@@ -40,6 +40,8 @@ pub fn Puzzle.twin(self) -> Puzzle {
   }
 
   maze = @maze.twin()
+
+  // The key carries over to the twin, and a shortcut in the twin would carry back to this maze.
   proof way_carries_over(@maze, maze, @route)
   prove every other: List<Position> {
     if is_way_home(maze, other) {

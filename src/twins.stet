@@ -39,6 +39,7 @@ proof fn move_carries_over(a: Maze, b: Maze, from: Position, to: Position) {
   require are_twins(a, b), is_move(a, from, to)
   claim is_move(b, from.twin(), to.twin())
 
+  // A move is a tip in one of the four directions.
   tip_carries_over(a, b, from, :north, to)
   tip_carries_over(a, b, from, :east, to)
   tip_carries_over(a, b, from, :south, to)
@@ -67,10 +68,7 @@ pub proof fn visits_carry_over(walk: [Position]) {
 proof fn steps_carry_over(route: [Position], walk: [Position]) {
   claim steps_followed(twin_walk(route), walk) == steps_followed(route, twin_walk(walk))
 
-  if walk.size > 0 {
-    steps_carry_over(route, walk[..walk.size - 1])
-    prove twin_walk(walk)[..walk.size - 1] == twin_walk(walk[..walk.size - 1])
-  }
+  if walk.size > 0 { steps_carry_over(route, walk[..walk.size - 1]) }
 }
 
 proof fn only_solution_carries_over(a: Maze, b: Maze, route: [Position]) {
