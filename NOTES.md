@@ -1,12 +1,16 @@
 # Notes
 
 ## Open questions
-None.
+- Should a star be allowed to open a way home that never comes back to a square? The star ticket
+  lifts the numeric limits and the single solution, but doesn't name rule 3. So rule 3 stands, and
+  such a star is refused with exit 2, as in `--level easy --seed 701 --star D2`. That's about one
+  numbered square in thirty. To allow it, rule 3 and the sheet's "You'll have to come back to some
+  squares" would both have to change.
 
 ## Rules that must always hold
 1. I can always get the die home, and the key never shows a move that the rules forbid.
 2. There's no shorter way home than the key's.
-3. I can't finish a maze of any level without coming back to a square.
+3. I can't finish a maze of any level, starred or not, without coming back to a square.
 4. The die in the pictures is a real one: it turns as mine does, and never becomes its mirror image.
 5. The sheet shows the very maze and die that the key solves, and gives away nothing of the route.
 6. The same seed and options give me the same maze again, so I can reprint a lost key.
@@ -15,6 +19,8 @@ None.
 8. If I set my die down as a hint shows, I can get home in exactly the key's remaining moves.
 9. Maze k is the same maze in all three booklets and when I remake it alone, and the sheets booklet
    gives nothing of any route away.
+10. A starred maze differs from the plain one in just the square that I named.
+11. Saving a starred maze never replaces the plain maze's pages, or those with a star elsewhere.
 
 ## Other rules
 - The start is a free square in the bottom row's left half. Home is a numbered square in the top
@@ -27,6 +33,16 @@ None.
   with no legal move, and the player then starts again.
 - At most a fifth of the squares are free, besides the start, and at most an eighth can never be
   entered.
+- The single solution and those limits on the route, trails and squares are judged before `--star`
+  adds its star. A starred maze's key is any one of its shortest routes.
+- `--star` takes a square's name just as the sheet has it, in either case, so `C03` isn't one. It
+  needs `--seed`, and can't be given with `--pack`. It's refused for a square that's off the board,
+  is HOME or is already a star, as START is. A refusal prints only its reason, and makes no folder.
+- A starred maze's pages end their subtitle with "star on C3", and have `star-C3-` before the hand
+  in their names. With `--hand both`, the twin has its star on the same square.
+- The key names a square that every way home comes back to. If a star leaves no one such square, it
+  says only that every way comes back to some square.
+- A key's spots get smaller on a square with more than four visits, so that they stay apart.
 - Every sheet has the key's column letters and row numbers.
 - `--hand left` gives a different maze from `--hand right`, and not a mirror image. `--hand both`
   gives the right-handed maze and its twin, which has every 3 and 4 exchanged. Those pages name
