@@ -40,6 +40,17 @@ pub spec fn visits(route: [Position], place: Place) -> Int {
   route.count(position => position.place == place)
 }
 
+pub spec fn comes_back(walk: [Position]) -> Bool {
+  any place: Place { visits(walk, place) >= 2 }
+}
+
+// The maze can't be finished without coming back to a square.
+pub spec fn needs_revisit(maze: Maze) -> Bool {
+  every way: List<Position> {
+    if is_way_home(maze, way) { comes_back(way) }
+  }
+}
+
 // How many of a route's moves end on a square that it has been on.
 pub spec fn revisits(route: [Position]) -> Int {
   last = route.last() else return 0
