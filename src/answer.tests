@@ -23,7 +23,7 @@ pub fn expect_key_solves(sheet: Str, key: Str) {
 
   expect_tiles_follow(squares, tiles)
   expect_map_follows(squares, shapes)
-  expect_true_legend(game, shapes)
+  expect_true_legend(game, squares, shapes)
 }
 
 pub fn expect_hints_help(strip: [Shape], sheet: Str, key: Str) {
@@ -87,9 +87,15 @@ fn expect_map_follows(squares: [(Int, Int)], shapes: [Shape]) {
   }
 }
 
-fn expect_true_legend(game: Game, shapes: [Shape]) {
+fn expect_true_legend(game: Game, squares: [(Int, Int)], shapes: [Shape]) {
   texts = texts_of(shapes)
   expect texts.has("Home in {game.fewest_moves() else panic("no way home")} moves")
-  name = only(texts.filter_map(text => text.strip_prefix("back to square ")?.strip_suffix(".")))
-  expect not game.can_finish_without_returning_to(square_named(name, shapes))
+  crossing = only(texts.filter_map(text => text.strip_prefix("back to ")?.strip_suffix(".")))
+  if crossing.strip_prefix("square ") is some(name) {
+    expect not game.can_finish_without_returning_to(square_named(name, shapes))
+  } else {
+    // It may only leave the square unnamed if there's none to name.
+    expect crossing == "some square" and not game.can_finish_without_revisit()
+    expect squares.all(square => game.can_finish_without_returning_to(square))
+  }
 }

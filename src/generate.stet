@@ -25,6 +25,7 @@ pub fn generate(recipe: Recipe) -> Puzzle uses nothing {
   claim if succeeds { is_mostly_numbered(result.maze, recipe.side) }
   claim if succeeds { suits_level(result.route, recipe) }
   claim if succeeds { is_only_solution(result.maze, result.route) }
+  claim if succeeds { result.crossing is not none }
 
   var rng = random.new(recipe.seed)
   for _ in 0..attempts {
@@ -32,6 +33,10 @@ pub fn generate(recipe: Recipe) -> Puzzle uses nothing {
     puzzle = certify(maze) else panic("a maze with revisits and no bypass failed its check")
     if not always_pays(maze, :along(puzzle.route), puzzle.route.size) {
       panic("a maze with no bypass has a second solution")
+    }
+
+    if puzzle.crossing is none {
+      panic("a maze with one solution has no square to come back to")
     }
 
     return puzzle

@@ -10,6 +10,7 @@ import ./twins { are_twins, twin_walk }
 pub type Handout { pub readonly caption: Caption, pub readonly puzzle: Puzzle }
   claim @puzzle.hand == @caption.recipe.hand
   claim keeps_rules(@puzzle.maze, @puzzle.route, @caption.recipe)
+  claim @puzzle.crossing is not none
   // It's the maze that its caption gives anyone, or for the second of a pair, that maze's twin.
   claim if is_twin(@caption) {
     generate(Recipe { ..@caption.recipe, hand: :right }) returns made

@@ -33,10 +33,16 @@ pub fn draw(caption: Caption, puzzle: Puzzle) -> Html uses nothing {
 }
 
 fn legend(puzzle: Puzzle) -> Html {
+  square = if puzzle.crossing is some(place) {
+    "square {board.name_of(place)}"
+  } else {
+    "some square"
+  }
+
   lines = [
     "There's no shorter way home,",
     "and none that avoids coming",
-    "back to square {board.name_of(puzzle.crossing)}.",
+    "back to {square}.",
     "",
     "Follow the numbered spots",
     "from 0, at the start. Each visit",

@@ -6,7 +6,7 @@ import ./printed { every_side, printed }
 import ./puzzle { certify }
 import ./reader { texts_in }
 import ./recipe { Level, Recipe }
-import ./samples { lap_maze }
+import ./samples { lap_maze, two_loop_maze }
 import ./sheet
 
 const easy = Recipe { level: :easy, side: 5, hand: :right, seed: 3 }
@@ -14,6 +14,13 @@ const easy = Recipe { level: :easy, side: 5, hand: :right, seed: 3 }
 test "the key counts the moves, and names a square that has to be revisited" {
   texts = texts_in(draw(Caption { recipe: easy }, certify(lap_maze()) else panic("refused")).xml())
   expect texts.has("Home in 6 moves") and texts.has("back to square A3.")
+}
+
+test "the key names no square to come back to if each can be avoided" {
+  maze = two_loop_maze()
+  page = draw(Caption { recipe: easy }, certify(maze) else panic("refused")).xml()
+  expect texts_in(page).has("back to some square.")
+  expect_key_solves(sheet.draw(Caption { recipe: easy }, maze, 16).xml(), page)
 }
 
 test "the key says which visit each step is" {

@@ -3,7 +3,8 @@ import ./bounds { always_pays, paid }
 import ./die { Direction, Hand, is_real }
 import ./maze { Maze, Place, Position, is_move, is_walk, is_way_home }
 import ./recipe { Recipe }
-import ./rules { keeps_rules }
+import ./revisit { way_without_revisit }
+import ./rules { comes_back, keeps_rules, needs_revisit, visits }
 import ./search
 import ./twins { are_twins, rules_carry_over, twin_walk, visits_carry_over, way_carries_over }
 
@@ -11,7 +12,7 @@ pub type Puzzle {
   pub readonly maze: Maze,
   pub readonly hand: Hand,
   pub readonly route: List<Position>,  // from the start to home, with both
-  pub readonly crossing: Place,        // a square that nobody can avoid coming back to
+  pub readonly crossing: Place?,       // a square that nobody can avoid coming back to, if any
 }
   // The key is legal, and gets the die home.
   claim is_way_home(@maze, @route)
@@ -19,9 +20,11 @@ pub type Puzzle {
   claim every other: List<Position> {
     if is_way_home(@maze, other) { other.size >= @route.size }
   }
+  // Every way home comes back to some square.
+  claim needs_revisit(@maze)
   // Every way home stands on the crossing at least twice.
   claim every other: List<Position> {
-    if is_way_home(@maze, other) { other.count(position => position.place == @crossing) >= 2 }
+    if is_way_home(@maze, other) and @crossing is some(place) { visits(other, place) >= 2 }
   }
   // The key never asks for a die other than the one that the sheet names.
   claim every position in @route { is_real(position.die, @hand) }
@@ -31,7 +34,7 @@ pub fn Puzzle.moves(self) -> Int { @route.size - 1 }
 // Returns the same puzzle for the mirror-image die.
 pub fn Puzzle.twin(self) -> Puzzle {
   claim are_twins(@maze, result.maze) and result.hand != @hand
-  claim result.route == twin_walk(@route)
+  claim result.route == twin_walk(@route) and result.crossing == @crossing
   claim result.route.map(position => position.place) == @route.map(position => position.place)
   claim every recipe: Recipe {
     if keeps_rules(@maze, @route, recipe) { keeps_rules(result.maze, result.route, recipe) }
@@ -45,7 +48,9 @@ pub fn Puzzle.twin(self) -> Puzzle {
   proof way_carries_over(@maze, maze, @route)
   prove every other: List<Position> {
     if is_way_home(maze, other) {
-      other.size >= @route.size and other.count(position => position.place == @crossing) >= 2
+      other.size >= @route.size
+        and comes_back(other)
+        and if @crossing is some(place) { visits(other, place) >= 2 }
     }
   } by {
     way_carries_over(maze, @maze, other)
@@ -56,7 +61,7 @@ pub fn Puzzle.twin(self) -> Puzzle {
   Puzzle { maze, hand: @hand.other(), route, crossing: @crossing }
 }
 
-// Returns none if the maze can't be finished, or has no square that every way home comes back to.
+// Returns none if the maze can't be finished, or can be without coming back to a square.
 pub fn certify(maze: Maze) -> Puzzle? {
   claim if result is some(puzzle) { puzzle.maze == maze and is_real(maze.start.die, puzzle.hand) }
   claim if result is some(puzzle) { search.shortest_route(maze) == puzzle.route }
@@ -70,7 +75,9 @@ pub fn certify(maze: Maze) -> Puzzle? {
     if always_pays(maze, :only(crossing), 2) { return Puzzle { maze, hand, route, crossing } }
   }
 
-  none
+  // A star can open a second way home, whose loops are on other squares than the first's.
+  if way_without_revisit(maze) is not none { return none }
+  Puzzle { maze, hand, route, crossing: none }
 }
 
 fn is_legal(maze: Maze, route: [Position]) -> Bool {

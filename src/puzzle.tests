@@ -1,5 +1,5 @@
 import ./die { Die }
-import ./samples { at, lap_maze, maze_of }
+import ./samples { Mark, at, game_of, generated_maze, lap_maze, maze_of, two_loop_maze }
 
 test "a maze that needs a lap is certified, with its shortest route" {
   puzzle = certify(lap_maze()) else panic("refused")
@@ -11,6 +11,18 @@ test "a maze that needs a lap is certified, with its shortest route" {
 test "a maze is refused if it can't be finished, or can be without a revisit" {
   expect certify(maze_of("666 **6 **5", at(2, 2))) is none
   expect certify(maze_of("666 **6 **4", at(2, 2))) is none
+}
+
+test "a maze whose ways home come back to different squares is certified, with no crossing" {
+  puzzle = certify(two_loop_maze()) else panic("refused")
+  expect puzzle.moves() == 8 and puzzle.crossing is none
+}
+
+test "a maze is certified exactly when a player needs a revisit to finish it" (marks: [Mark; 9]) {
+  maze = generated_maze(marks)
+  game = game_of(maze)
+  expect (certify(maze) is not none)
+    == (game.fewest_moves() is not none and not game.can_finish_without_revisit())
 }
 
 test "a maze is refused if its die can't exist" {

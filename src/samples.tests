@@ -29,6 +29,9 @@ pub fn generated_maze(marks: [Mark; 9]) -> Maze {
 // east twice.
 pub fn lap_maze() -> Maze { maze_of("666 **6 **2", at(2, 2)) }
 
+// Every way home comes back to a square, but there's no one square that they all come back to.
+pub fn two_loop_maze() -> Maze { maze_of("*51 **2 ***", at(2, 0)) }
+
 // The same position and maze, as the plain model has them.
 pub fn turn_of(position: Position) -> Turn {
   Position { place, die } = position
