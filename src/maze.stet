@@ -45,6 +45,15 @@ pub fn Maze.tip(self, from: Position, direction: Direction) -> Position? {
   Position { place, die: from.die.tipped(direction) }
 }
 
+pub fn Maze.with_star(self, place: Place) -> Maze {
+  require @square(place) is some(:number(_))
+  claim adds_star(self, result, place)
+
+  var starred = copy self
+  starred.rows[place.row][place.column] = :free
+  starred
+}
+
 // Returns the same maze for the mirror-image die, with every 3 and 4 exchanged.
 pub fn Maze.twin(self) -> Maze {
   claim are_twins(self, result)
@@ -98,6 +107,24 @@ pub spec fn is_walk(maze: Maze, walk: [Position]) -> Bool {
 
 pub spec fn is_way_home(maze: Maze, route: [Position]) -> Bool {
   is_walk(maze, route) and route[route.size - 1].place == maze.home
+}
+
+// The two mazes differ in just this square, which has a number in one and a star in the other.
+pub spec fn adds_star(plain: Maze, starred: Maze, place: Place) -> Bool {
+  starred.start == plain.start
+    and starred.home == plain.home
+    and starred.rows.size == plain.rows.size
+    and 0 <= place.row < plain.rows.size
+    and 0 <= place.column < plain.rows[place.row].size
+    and every row in 0..plain.rows.size {
+      starred.rows[row].size == plain.rows[row].size and every column in 0..plain.rows[row].size {
+        if row == place.row and column == place.column {
+          plain.rows[row][column] is :number(_) and starred.rows[row][column] is :free
+        } else {
+          starred.rows[row][column] == plain.rows[row][column]
+        }
+      }
+    }
 }
 
 // How many of a route's positions a walk goes through, from the first and in order. It may wander

@@ -20,6 +20,12 @@ pub fn Game.with_3_and_4_exchanged(self) -> Game {
   }
 }
 
+pub fn Game.with_star(self, square: (Int, Int)) -> Game {
+  var game = copy self
+  game.board[square.1][square.0] = 0
+  game
+}
+
 pub fn Game.choices(self, turn: Turn) -> List<Turn> {
   (x, y) = turn.square
   f = turn.faces

@@ -1,0 +1,41 @@
+// Makes a maze gentler, by turning one numbered square into a star.
+import ./board
+import ./maze { Maze, Place, adds_star }
+import ./puzzle { Puzzle, certify }
+import ./revisit { way_without_revisit }
+import ./rules { needs_revisit }
+
+pub table Refusal | reason: LogLine {
+  off_board       | "--star must name a square of this board, such as C3"
+  home            | "--star can't go on HOME, which keeps its number"
+  already_free    | "--star names a square that's already a star"
+  no_revisit      | "--star there would let the die get home without coming back to a square, so try another"
+}
+
+// Returns the square that has this name on the sheet, in either case.
+pub fn place_named(maze: Maze, name: Str) -> Place {
+  claim if succeeds { board.name_of(result) == name.upper_ascii() }
+
+  maze.places().first_where(place => board.name_of(place) == name.upper_ascii())
+    else fail Refusal.off_board
+}
+
+// Returns the puzzle with a star on this square, and a new key.
+pub fn add(plain: Puzzle, place: Place) -> Puzzle {
+  claim if succeeds {
+    adds_star(plain.maze, result.maze, place) and result.hand == plain.hand
+  }
+
+  claim succeeds
+    == (plain.maze.square(place) is some(:number(_))
+      and place != plain.maze.home
+      and needs_revisit(plain.maze.with_star(place)))
+
+  square = plain.maze.square(place) else fail Refusal.off_board
+  if place == plain.maze.home { fail Refusal.home }
+  if square is :free { fail Refusal.already_free }
+
+  maze = plain.maze.with_star(place)
+  if way_without_revisit(maze) is not none { fail Refusal.no_revisit }
+  certify(maze) else panic("a starred maze that needs a revisit failed its check")
+}
