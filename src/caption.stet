@@ -1,11 +1,18 @@
 // What a page says about its maze, which is all that it takes to make that page again.
 import markup
+import ./board
+import ./maze { Place }
 import ./recipe { Recipe }
 import ./svg
 
 // The recipe's hand is the die that the page is for. A paired page is one of the two that
 // `--hand both` makes, so even a left-handed one comes from the right-handed maze.
-pub data Caption { recipe: Recipe, is_paired: Bool = false, number: Int? = none }
+pub data Caption {
+  recipe: Recipe,
+  is_paired: Bool = false,
+  number: Int? = none,
+  star: Place? = none,
+}
 
 // Draws "Maze 3" in the top left corner, if the maze is one of a pack.
 pub fn Caption.number_label(self) -> Html {
@@ -15,7 +22,16 @@ pub fn Caption.number_label(self) -> Html {
 pub fn Caption.description(self) -> Text {
   Recipe { level, side, hand, seed } = @recipe
   pairing = if @is_paired { " · made with --hand both" } else { "" }
-  "Level {level.name} · size {side} · seed {seed} · {hand.name}-handed die{pairing}"
+  star = if @star is some(place) { " · star on {board.name_of(place)}" } else { "" }
+  "Level {level.name} · size {side} · seed {seed} · {hand.name}-handed die{pairing}{star}"
+}
+
+// What the names of a single maze's files begin with. It has the whole caption, so one maze never
+// replaces another.
+pub fn Caption.file_stem(self) -> Text {
+  Recipe { level, side, seed, .. } = @recipe
+  star = if @star is some(place) { "star-{board.name_of(place)}-" } else { "" }
+  "{level.name}-{side}x{side}-{seed}-{star}{@hand_name()}"
 }
 
 // The hand, as a file's name has it.

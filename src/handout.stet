@@ -2,35 +2,51 @@
 // maze and show another.
 import ./caption { Caption }
 import ./generate { generate }
+import ./maze { Place, adds_star }
 import ./puzzle { Puzzle }
 import ./recipe { Recipe }
 import ./rules { keeps_rules }
+import ./star
 import ./twins { are_twins, twin_walk }
 
 pub type Handout { pub readonly caption: Caption, pub readonly puzzle: Puzzle }
   claim @puzzle.hand == @caption.recipe.hand
-  claim keeps_rules(@puzzle.maze, @puzzle.route, @caption.recipe)
-  claim @puzzle.crossing is not none
-  // It's the maze that its caption gives anyone, or for the second of a pair, that maze's twin.
+  claim if @caption.star is none {
+    keeps_rules(@puzzle.maze, @puzzle.route, @caption.recipe) and @puzzle.crossing is not none
+  }
+  // It's the maze that its caption gives anyone, or for the second of a pair, that maze's twin. A
+  // starred one differs from that in just the square that its caption names.
   claim if is_twin(@caption) {
-    generate(Recipe { ..@caption.recipe, hand: :right }) returns made
-      and are_twins(made.maze, @puzzle.maze)
-      and @puzzle.route == twin_walk(made.route)
+    generate(Recipe { ..@caption.recipe, hand: :right }) returns made and match @caption.star {
+      none => are_twins(made.maze, @puzzle.maze) and @puzzle.route == twin_walk(made.route)
+      some(place) => adds_star(made.maze.twin(), @puzzle.maze, place)
+    }
   } else {
-    generate(@caption.recipe) returns made and @puzzle == made
+    generate(@caption.recipe) returns made and match @caption.star {
+      none => @puzzle == made
+      some(place) => adds_star(made.maze, @puzzle.maze, place)
+    }
   }
 
 spec fn is_twin(caption: Caption) -> Bool { caption.is_paired and caption.recipe.hand == :left }
 
 pub fn make(caption: Caption) -> Handout {
-  proved require not is_twin(caption)
+  proved require not is_twin(caption) and caption.star is none
   claim if succeeds { result.caption == caption }
 
   Handout { caption, puzzle: generate(caption.recipe) }
 }
 
+pub fn Handout.with_star(self, place: Place) -> Handout {
+  proved require not is_twin(@caption) and @caption.star is none
+  claim if succeeds { result.caption == Caption { ..@caption, star: place } }
+
+  Handout { caption: Caption { ..@caption, star: place }, puzzle: star.add(@puzzle, place) }
+}
+
 pub fn Handout.twin(self) -> Handout {
   proved require @caption.is_paired and @caption.recipe.hand == :right
+  claim result.puzzle.route == twin_walk(@puzzle.route)
 
   caption = Caption { ..@caption, recipe: Recipe { ..@caption.recipe, hand: :left } }
   Handout { caption, puzzle: @puzzle.twin() }

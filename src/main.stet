@@ -109,9 +109,7 @@ fn save_pages(out: cli.File?, made: Handout, die_size: Int) {
   // No die on either page is the mirror image of the one that they name.
   claim before die_picture.draw(die, _) { is_real(die, made.caption.recipe.hand) }
 
-  // The name has the whole caption, so one maze never replaces another.
-  Recipe { level, side, seed, .. } = made.caption.recipe
-  name = "{level.name}-{side}x{side}-{seed}-{made.caption.hand_name()}"
+  name = made.caption.file_stem()
   save(out, "{name}-sheet.svg", sheet.draw(made.caption, made.puzzle.maze, die_size).xml())
   save(out, "{name}-key.svg", key.draw(made.caption, made.puzzle).xml())
 }
@@ -195,6 +193,7 @@ spec fn is_maze_k(caption: Caption, k: Int, options: Options, counts: Counts, se
     and caption.recipe.seed == 100 * seed + k
     and has_size_and_hand(caption.recipe, options)
     and caption.is_paired == (options.hand == :both)
+    and caption.star is none
 }
 
 fn save_booklets(out: cli.File?, pack_name: Str, mazes: [Handout], die_size: Int) {

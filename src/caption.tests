@@ -1,0 +1,41 @@
+import ./die { Hand }
+import ./key
+import ./layout { expect_printable }
+import ./printed { printed }
+import ./puzzle { certify }
+import ./reader { texts_in }
+import ./samples { at }
+import ./sheet
+
+test "no two stars or hands share a file's name, even where case is ignored" {
+  (recipe, maze) = printed(:easy, 10)
+  var stars: List<Place?> = [none], stems = List<Text>()
+  for place in maze.places() { stars.push(place) }
+  for star in stars {
+    for hand in Hand.all {
+      for is_paired in [false, true] {
+        caption = Caption { recipe: Recipe { ..recipe, hand }, is_paired, star }
+        stems.push(caption.file_stem().lower_ascii())
+      }
+    }
+  }
+
+  expect Set.of(stems).size == 101 * 4
+}
+
+test "the longest caption fits on both pages" {
+  (recipe, maze) = printed(:medium, 10)
+  caption = Caption {
+    recipe: Recipe { ..recipe, hand: :right, seed: u64.max_value() },
+    is_paired: true,
+    star: at(9, 9),
+  }
+
+  puzzle = certify(maze) else panic("refused")
+  for page in [sheet.draw(caption, maze, 16).xml(), key.draw(caption, puzzle).xml()] {
+    expect texts_in(page).has(
+      "Level medium · size 10 · seed 18446744073709551615 · right-handed die · made with --hand both · star on J10"
+    )
+    expect_printable(page)
+  }
+}
