@@ -1,5 +1,6 @@
 import cli
 import io
+import ./board
 import ./booklet
 import ./caption { Caption }
 import ./die { Hand, is_real }
@@ -10,6 +11,7 @@ import ./key
 import ./pack { Counts }
 import ./recipe { Level, Recipe, Side }
 import ./sheet
+import ./star
 
 // Makes a maze for a real die, and saves its sheet and its key as SVG, or a pack of mazes as HTML.
 data Options {
@@ -18,10 +20,14 @@ data Options {
   size: Side?,             // squares along a side, which is 5, 6 or 7 by level
   seed: u64?,              // the same seed and options give the same maze (default: random)
   hand: Hands = :right,    // right if your die's 1, 2 and 3 run counterclockwise, or both for twins
+  star: Text?,             // a numbered square, such as C3, to turn into a star (needs --seed)
   die_size: DieSize = 16,  // your die's width in millimeters
   out: cli.File?,          // the folder to save in (default: this one)
 }
-  where pack is none or level is none, "--level can't be given with --pack, which sets the levels",
+  where star is none or pack is none,
+    "--star can't be given with --pack, since it changes one maze",
+    star is none or seed is not none, "--star needs --seed, to say which maze to change",
+    pack is none or level is none, "--level can't be given with --pack, which sets the levels",
     pack is none or (seed else 0) <= 999_999_999, "--seed can be at most 999999999 with --pack",
     (size else hardest_level(level, pack).usual_side) * die_size <= sheet.max_board_size,
     "the board doesn't fit on a page: --size times --die-size can be at most 160"
@@ -32,6 +38,7 @@ Options is cli.Cli {
   size as "--size N",
   seed as "-s --seed N",
   hand as "--hand",
+  star as "--star SQUARE",
   die_size as "--die-size MM",
   out as "-o --out FOLDER"
 }
@@ -65,16 +72,42 @@ fn run_single(options: Options) {
   claim generate.generate.calls.size <= 1
   claim before generate.generate(asked) { follows(asked, options) }
   claim before save_pages(_, drawn, die_size) {
-    die_size == options.die_size
-      and any handout.make(_) returned made { is_asked_for(drawn, made, options) }
+    die_size == options.die_size and any handout.make(_) returned plain {
+      if options.star is some(name) {
+        any Handout.with_star(from, place) returned starred {
+          from == plain
+            and board.name_of(place) == name.upper_ascii()
+            and is_asked_for(drawn, starred, options)
+        }
+      } else {
+        is_asked_for(drawn, plain, options)
+      }
+    }
+  }
+
+  // A star that's refused prints and saves nothing.
+  claim if fails star.Refusal(_) {
+    Console.print never called and io.make_folders never called and io.save never called
   }
 
   claim never uses sheet.draw except [save_pages]
   claim never uses key.draw except [save_pages]
 
   seed = options.seed else u64(Random.below(random_seeds))
-  made = handout.make(options.caption(options.level else :medium, seed, none))
+  plain = handout.make(options.caption(options.level else :medium, seed, none))
+  made = if options.star is some(name) {
+    plain.with_star(star.place_named(plain.puzzle.maze, name))
+  } else {
+    copy plain
+  }
+
   if options.out is some(folder) { io.make_folders(folder.path()) }
+  if made.caption.star is some(place) {
+    Console.print(
+      "star on {board.name_of(place)}: {made.puzzle.moves()} moves, was {plain.puzzle.moves()}"
+    )
+  }
+
   save_pages(options.out, made, options.die_size)
   if options.hand == :both { save_pages(options.out, made.twin(), options.die_size) }
 }
@@ -230,6 +263,7 @@ fn main() -> u8 {
       NoMazeFound(_) => io.report(1, "roll-home: this seed gave no maze, so try another")
       MissingMaze(missing) =>
         io.report(1, "roll-home: maze {missing.number} wasn't found, so try another seed")
+      star.Refusal(refusal) => cli.report(cli.invalid("roll-home", refusal.reason))
       io.Error(e) => io.report(1, "roll-home: {e}")
     }
   }

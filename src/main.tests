@@ -1,6 +1,7 @@
 // These tests run the real main on a simulated machine.
 import server/scenarios { CommandResult, main_host, read_file, run_command, write_file }
 import ./answer { expect_hints_help, expect_key_solves }
+import ./layout { expect_printable }
 import ./player { faces_of }
 import ./printed { printed }
 import ./reader { Clue, clues_in, dice_in, game_in, only, pages_in, strips_in, texts_in, texts_of }
@@ -48,7 +49,7 @@ test "each page says all that it takes to make both again" with scenarios {
   with_tool(() => {
     pages = saved_pages("-l easy --size 6 --hand left")
     for page in pages {
-      subtitle = only(texts_in(page).filter(text => text.starts_with("Level ")))
+      subtitle = subtitle_of(page)
       ["Level", level, _, "size", size, _, "seed", seed, _, hand, "die"] =
         subtitle.words().list() else panic("can't read {subtitle}")
       options = "-l {level} --size {size} -s {seed} --hand {hand.trim_suffix("-handed")} -o again"
@@ -289,4 +290,100 @@ test "the die only has to fit the boards that are in the pack" with scenarios {
   set_time_limit(120s)
   options = each("--pack 0,1,0 --die-size 26", "--pack 0,0,1 --size 5 --die-size 32")
   with_tool(() => { expect run_command("{options} -s 0").exit_code == 0 })
+}
+
+// Runs the command, and returns every page that it saved, in order.
+fn all_pages(options: Str) -> List<Text> {
+  outcome = run_command(options)
+  expect outcome.exit_code == 0
+  paths = outcome.stdout.lines().filter(line => line.ends_with(".svg"))
+  paths.map(path => saved(path.trim_prefix("./")))
+}
+
+test "a star changes just its square, and the new key solves the new sheet" with scenarios {
+  set_time_limit(120s)
+  (options, name, square, printout) = each(
+    (
+      "--level easy --seed 701",
+      "C3",
+      (2, 2),
+      "star on C3: 10 moves, was 16\n./easy-5x5-701-star-C3-right-sheet.svg\n./easy-5x5-701-star-C3-right-key.svg\n",
+    ),
+    (
+      "--level hard --seed 7 --hand both --out club",
+      "b4",
+      (1, 3),
+      "star on B4: 28 moves, was 48\nclub/hard-7x7-7-star-B4-both-right-sheet.svg\nclub/hard-7x7-7-star-B4-both-right-key.svg\nclub/hard-7x7-7-star-B4-both-left-sheet.svg\nclub/hard-7x7-7-star-B4-both-left-key.svg\n",
+    ),
+    (
+      "--size 10 --seed 12 --hand left",
+      "J10",
+      (9, 9),
+      "star on J10: 51 moves, was 51\n./medium-10x10-12-star-J10-left-sheet.svg\n./medium-10x10-12-star-J10-left-key.svg\n",
+    ),
+  )
+
+  with_tool(() => {
+    plain = all_pages(options)
+    expect run_command("{options} --star {name}") == CommandResult { stdout: printout }
+    pages = printout.lines()[1..].map(path => saved(path.trim_prefix("./")))
+    for i, page in pages {
+      expect game_in(page) == game_in(plain[i]).with_star(square)
+      expect subtitle_of(page) == "{subtitle_of(plain[i])} · star on {name.upper_ascii()}"
+    }
+
+    for pair in pages.chunks(2) { expect_key_solves(pair[0], pair[1]) }
+  })
+}
+
+fn subtitle_of(page: Str) -> Text {
+  only(texts_in(page).filter(text => text.starts_with("Level ")))
+}
+
+test "a key is true and printable when a star adds visits, or leaves no one square to come back to"
+    with scenarios {
+  set_time_limit(120s)
+  (options, words) = each(
+    ("-l hard -s 16 --star D1", "visit 6 of 6"),
+    ("-l medium -s 92 --star D2", "back to some square."),
+  )
+
+  with_tool(() => {
+    [sheet_page, key_page] = all_pages(options) else panic("expected two files")
+    expect texts_in(key_page).has(words)
+    expect_key_solves(sheet_page, key_page)
+    expect_printable(key_page)
+  })
+}
+
+test "a starred maze replaces neither the plain pages nor those with another star" with scenarios {
+  set_time_limit(120s)
+  options = "-l easy -s 701 --hand {each("right", "both")}"
+  with_tool(() => {
+    pages = ["", " --star C3", " --star C1"].flat_map(extra => all_pages("{options}{extra}"))
+    expect saved_files().map(path => saved(path)).sorted() == pages.sorted()
+  })
+}
+
+test "a wrong star is refused, and nothing is saved" with scenarios {
+  set_time_limit(120s)
+  (options, message) = each(
+    ("--level easy --seed 701 --star C4", "--star names a square that's already a star"),
+    ("--level easy --seed 701 --star B5", "--star names a square that's already a star"),
+    ("--level easy --seed 701 --star D1", "--star can't go on HOME"),
+    ("--level easy --seed 701 --star F1", "--star must name a square of this board"),
+    ("--level easy --star C3", "--star needs --seed"),
+    ("--pack 1,0,0 --seed 7 --star C3", "--star can't be given with --pack"),
+    ("--pack 1,0,0 --star C3", "--star can't be given with --pack"),
+  )
+
+  with_tool(() => expect_refused(options, message))
+}
+
+// With the second, the shortest route still has a revisit, but a longer one has none.
+test "a star is refused if the maze could then be finished without a revisit" with scenarios {
+  options = each("-l easy -s 701 --star D2", "-l easy -s 10 --star B3 --hand both")
+  with_tool(
+    () => expect_refused(options, "--star there would let the die get home without coming back")
+  )
 }

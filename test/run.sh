@@ -18,6 +18,12 @@ moves=$(sed -n 's/.*>Home in \([0-9]*\) moves<.*/\1/p' $name-key.svg)
 test "$moves" -ge 60
 test "$(grep -c 'class="top"' $name-key.svg)" = $((moves + 1))
 
+# A star on the largest maze adds its own pages, and leaves the plain ones as they were.
+"$PROGRAM" --level hard --size 10 --seed $seed --star j10 --hand both --out second > printed
+grep -qx "star on J10: [0-9]* moves, was $moves" printed
+test "$(ls second/*-star-J10-both-*.svg | wc -l)" = 4
+diff -r -x '*-star-*' first second
+
 # With no options, it saves a medium maze here.
 "$PROGRAM" > printed
 test -s medium-6x6-*-right-sheet.svg
@@ -27,6 +33,14 @@ code=0
 "$PROGRAM" --size 11 2> error || code=$?
 test $code = 2
 grep -q -- '--size must be 5 to 10' error
+
+# A star that's refused doesn't even make the folder.
+code=0
+"$PROGRAM" --level easy --seed 701 --star D2 --out refused > printed 2> error || code=$?
+test $code = 2
+test ! -s printed
+test ! -e refused
+grep -q -- '--star' error
 
 # A pack of 30 has each maze once in each booklet, in order. slow/largest_pack.sh has larger boards.
 "$PROGRAM" --pack 28,1,1 --seed 999999999 --hand both --out club > printed
