@@ -74,11 +74,7 @@ fn run_single(options: Options) {
   claim before save_pages(_, drawn, die_size) {
     die_size == options.die_size and any handout.make(_) returned plain {
       if options.star is some(name) {
-        any Handout.with_star(from, place) returned starred {
-          from == plain
-            and board.name_of(place) == name.upper_ascii()
-            and is_asked_for(drawn, starred, options)
-        }
+        is_starred_as_asked(drawn.caption, plain.caption, name, options)
       } else {
         is_asked_for(drawn, plain, options)
       }
@@ -129,6 +125,16 @@ spec fn is_asked_for(drawn: Handout, made: Handout, options: Options) -> Bool {
       or options.hand == :both
         and drawn.caption
           == Caption { ..made.caption, recipe: Recipe { ..made.caption.recipe, hand: :left } })
+}
+
+// A Handout's own claims tie its maze to its caption.
+spec fn is_starred_as_asked(drawn: Caption, plain: Caption, name: Str, options: Options) -> Bool {
+  drawn.star is some(place)
+    and board.name_of(place) == name.upper_ascii()
+    and drawn.is_paired == (options.hand == :both)
+    and drawn.number is none
+    and (drawn.recipe == plain.recipe
+      or options.hand == :both and drawn.recipe == Recipe { ..plain.recipe, hand: :left })
 }
 
 fn save_pages(out: cli.File?, made: Handout, die_size: Int) {
