@@ -19,9 +19,7 @@ fn finish(maze: Maze, walk: [Position]) -> List<Position>? {
 
   here = walk[walk.size - 1]
   if here.place == maze.home { return copy walk }
-  for tried, direction in Direction.all {
-    invariant every i in 0..tried { leads_nowhere(maze, walk, Direction.all[i]) }
-
+  for direction in Direction.all {
     next = maze.tip(here, direction) else continue
     if walk.any(position => position.place == next.place) {
       proof return_is_dead_end(maze, walk, next)
@@ -57,8 +55,6 @@ proof fn return_is_dead_end(maze: Maze, walk: [Position], next: Position) {
 
   prove every way: List<Position> {
     if way.size > walk.size and way[..walk.size + 1] == walk + [next] { comes_back(way) }
-  } by {
-    prove visits(way, next.place) >= 2
   }
 }
 
@@ -73,7 +69,6 @@ proof fn no_tip_helps(maze: Maze, walk: [Position]) {
       comes_back(way)
     }
   } by {
-    prove way.size > walk.size
     prove is_dead_end(maze, walk + [way[walk.size]])
   }
 }
