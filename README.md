@@ -20,12 +20,19 @@ A pack for a class or club is saved as three HTML booklets, to print from a brow
 If your players' dice differ, `--hand both` saves a second set of files with each maze's left-handed
 twin, which has every 3 and 4 exchanged and the same route.
 
+If a maze is too much for one player, `--star C3` makes the same maze with that numbered square
+turned into a star, and a new key. Its files have their own names, so the plain ones stay. A star
+may shorten the route or open other ways home, or it may change nothing. It's refused if it would
+let the die get home without coming back to any square, as about one numbered square in thirty
+would.
+
 ## Running it
 
     stet build
     tmp/main                                        # a new medium maze, in this folder
     tmp/main --level hard --seed 7 --out mazes      # mazes/hard-7x7-7-right-sheet.svg and -key.svg
     tmp/main --level easy --hand left --die-size 19
+    tmp/main --level easy --seed 701 --star C3      # easy-5x5-701-star-C3-right-sheet.svg and -key.svg
     tmp/main --pack 4,2,1 --seed 7                  # pack-4-2-1-7-right-sheets.html, -hints, -keys
     tmp/main --pack 4,2,1 --hand both --out club
 
@@ -36,11 +43,13 @@ twin, which has every 3 and 4 exchanged and the same route.
 | `--size` | 5, 6 or 7, by level | Squares along a side, from 5 to 10. A larger board has a longer route |
 | `-s`, `--seed` | random | Every page and strip shows the level, size, seed and hand, which make the same maze again. A pack's seed S is at most 999,999,999, and its maze k has the seed 100×S+k |
 | `--hand` | `right` | `right` if 1, 2 and 3 run counterclockwise around their corner, as on most Western dice, or else `left`, or `both` |
+| `--star` | | A numbered square other than HOME, such as `C3` or `c3`, to turn into a star. It needs `--seed`, and can't be given with `--pack` |
 | `--die-size` | 16 | The die's width in millimeters, from 5 to 32. The board can be up to 160 mm wide |
 | `-o`, `--out` | `.` | The folder to save in, which is made if it's missing |
 
-It prints a line for each maze of a pack, and then the files' names. It exits with 2 for a wrong
-option, and with 1 if it can't find a maze or save a file.
+It prints a line for each maze of a pack, or for a star a line like `star on C3: 10 moves, was 16`,
+and then the files' names. It exits with 2 for a wrong option or a star that's refused, and with 1
+if it can't find a maze or save a file.
 
 ## How sure it is
 
@@ -56,14 +65,19 @@ option, and with 1 if it can't find a maze or save a file.
 - A twin is its maze with every 3 and 4 exchanged, for a real left-handed die. It has the same
   route, square for square. Whatever is proved or checked here of a maze's board and route holds for
   its twin too.
+- A starred maze, or its twin, differs from the plain one in just the square that its caption names,
+  which had a number and now has a star. That's the square whose name you gave. Working out a
+  square's name, as the sheet shows it, is only tested.
+- Once its square is found, a star is refused exactly if that's HOME, is already a star, or would
+  open a way home with no revisit. A refusal prints no result, saves nothing and makes no folder.
 - The hints come after a quarter, half and three quarters of the moves, rounded down. From each, the
   rest of the key gets your die home, and nothing gets it home in fewer moves.
 - The board has the size that you asked for. The start is a free square in the bottom row's left
   half, and home is a numbered one in the top row's right half.
 - Two visits to one square never get the same visit number.
 - Drawing a sheet never tips a die, and the sheets booklet never draws a key or a strip.
-- The maze depends on nothing outside the program but its level, size, hand and seed. A seed that
-  the program picks is below 1,000,000, or 10,000 for a pack.
+- The maze depends on nothing outside the program but its level, size, hand, seed and star. A seed
+  that the program picks is below 1,000,000, or 10,000 for a pack.
 
 The proofs stop at what the drawing functions are given. They say nothing of where the ink goes or
 of what's saved, and they don't show that a maze is ever found. src/rules.stet has the limits that
@@ -73,7 +87,11 @@ they judge a maze by.
 one is never saved: the program looks for another, or stops.
 - The key's route is legal, and gets home.
 - No way home is shorter.
-- At every level, there's a square that every way home has to come back to.
+- At every level, with or without a star, every way home comes back to some square.
+
+These are checked in the same way, but before any star is added:
+- There's one square that every way home has to come back to. After a star, the key names one only
+  if that's still so.
 - Every way home goes through all of the key's steps, in order.
 - The route is within a seventh of its level's length, has its level's share of revisits, and is on
   no square more than three times.
@@ -89,6 +107,8 @@ one is never saved: the program looks for another, or stops.
   square to come back to. The tests work out where each shape lands on the page, read the board,
   dice, spots, arrows and tiles from that, and play the key against its sheet by the model. They do
   so for the files that the command saves too.
+- That a starred maze's files never have the name of the plain maze's, or of those with another
+  star, and that the line about the star has the right lengths.
 - That a strip shows its hints, in pictures and words that agree with the key, and nothing more.
 - That a booklet has every maze once and in order, and that `--hand both` saves both sets of files.
 - That a sheet, or the sheets booklet, gives nothing of a route away.
