@@ -53,49 +53,51 @@ if it can't find a maze or save a file.
 
 ## How sure it is
 
-**Proved,** for every run that makes a maze:
+The proofs are about the mazes, routes and dice that are handed over to be drawn. That the saved
+pages show them correctly is only tested, and so is that a maze is found at all.
+
+**Proved:**
 - A tip turns the die as it would a solid cube, and never into its mirror image.
-- A move is allowed exactly when the rule above allows it.
-- A single maze is made once, from the options that you gave. Its pages are drawn from it, or with
-  `--hand both` from it or its twin. Every die that's to be pictured is of the hand that they name.
-- A pack's maze k has the level, size, hand and seed described above, and is the maze that those
-  give alone. The three booklets are given the same mazes, and each sheet, key and strip is drawn
-  from the maze that it names.
-- Nothing of a pack is printed or saved unless all its mazes are found.
+- A move is allowed exactly when it's to a star next door, or to a square next door whose number is
+  on top of the die.
+- The board has the size that you asked for. START is a star in the bottom row's left half, and HOME
+  is a numbered square in the top row's right half.
+- A sheet and its key are for the same maze, made from the options that you gave. Every die on them
+  is of the hand that they name.
+- Nothing but the level, size, hand, seed and star decides which maze you get. A seed that the
+  program picks is below 1,000,000, or 10,000 for a pack.
+- When a route's visits to a square are numbered for the key, no two get the same number.
 - A twin is its maze with every 3 and 4 exchanged, for a real left-handed die. It has the same
   route, square for square. Whatever is proved or checked here of a maze's board and route holds for
   its twin too.
-- A starred maze, or its twin, differs from the plain one in just the square that its caption names,
-  which had a number and now has a star. That's the square whose name you gave. Working out a
-  square's name, as the sheet shows it, is only tested.
-- Once its square is found, a star is refused exactly if that's HOME, is already a star, or would
-  open a way home with no revisit. A refusal prints no result, saves nothing and makes no folder.
+- A pack's maze k has the level, size, hand and seed described above, and is the maze that those
+  give alone. The three booklets are made from the same mazes, and each sheet, key and strip is for
+  the maze that it names.
+- Nothing of a pack is printed or saved unless all its mazes are found.
+- The sheets booklet draws no key or hint strip, and drawing a sheet tries no moves.
 - The hints come after a quarter, half and three quarters of the moves, rounded down. From each, the
   rest of the key gets your die home, and nothing gets it home in fewer moves.
-- The board has the size that you asked for. The start is a free square in the bottom row's left
-  half, and home is a numbered one in the top row's right half.
-- Two visits to one square never get the same visit number.
-- Drawing a sheet never tips a die, and the sheets booklet never draws a key or a strip.
-- The maze depends on nothing outside the program but its level, size, hand, seed and star. A seed
-  that the program picks is below 1,000,000, or 10,000 for a pack.
+- A starred maze differs from the plain one in just the square that you named, which had a number
+  and now has a star. The same goes for its twin. That a name such as C3 means the square in the
+  sheet's column C and row 3 is only tested.
+- The check on a star refuses a square of the board only if it's HOME, is already a star, or would
+  open a way home that never comes back to a square, and it always refuses those. That the command
+  accepts every other square is only tested.
+- When a star's square is refused, nothing is saved, no folder is made, and no result is printed.
 
-The proofs stop at what the drawing functions are given. They say nothing of where the ink goes or
-of what's saved, and they don't show that a maze is ever found. src/rules.stet has the limits that
-they judge a maze by.
-
-**Checked on every run,** by checks that are proved to let no other maze through. A maze that fails
+**Checked on every run,** by checks that are proved to let no bad maze through. A maze that fails
 one is never saved: the program looks for another, or stops.
 - The key's route is legal, and gets home.
 - No way home is shorter.
 - At every level, with or without a star, every way home comes back to some square.
 
-These are checked in the same way, but before any star is added:
-- There's one square that every way home has to come back to. After a star, the key names one only
-  if that's still so.
+These are checked in the same way, but before any star is added, so a starred maze may break them:
+- There's a particular square that every way home has to come back to. After a star, the key names
+  one only if that's still so.
 - Every way home goes through all of the key's steps, in order.
 - The route is within a seventh of its level's length, has its level's share of revisits, and is on
-  no square more than three times.
-- At most a fifth of the squares are free, besides the start.
+  no square more than three times. NOTES.md has the numbers.
+- At most a fifth of the squares are stars, besides START.
 
 **Only tested:**
 - That the search finds a maze, and that it has enough false trails and few squares that can't be
@@ -116,8 +118,9 @@ These are checked in the same way, but before any star is added:
   tried in Chromium, and in no other browser.
 - That a square prints at the die's size, that everything is on the page, and that the board, tiles,
   dice and words don't overlap. The tests have no font, so they estimate how wide a text is.
-- Reading the options, and saving the files, including in a linked folder, and that a full disk is
-  reported.
+- Reading the options, and refusing wrong ones, such as `--star` with `--pack` or without `--seed`.
+  That a refusal gives the right reason and exit code.
+- Saving the files, including in a linked folder, and that a full disk is reported.
 
 The message for a maze that isn't found has no test, since no seed is known to cause it.
 slow/largest_pack.sh runs the largest pack, and isn't part of `stet test`.
