@@ -1,5 +1,39 @@
 # Reviews
 
+## 2027-01-09, second review, at 6259a3d: no bug found
+
+### For the owner to decide
+The first review's three questions, below, are still open.
+1. **A pack can have the same answer twice.** In `--pack 30,0,0 --seed 173`, mazes 6 and 18 have the
+   same starting die, the same 16-move route and the same three hints, and 21 of their 25 squares
+   match. A player who has solved one has the answer to the other. Over seeds 1 to 200, 32 such
+   packs had two mazes with the same route, square for square, though only that one also had the
+   same die. Among each pack's first ten mazes, 3 of the 200 did. It was only seen on easy 5x5
+   boards. No rule says that a pack's mazes differ, and rule 9 ties each to its seed. Should they?
+
+### What was tried
+This review looked where the first didn't. The saved pages were read back by a new model of the die,
+which isn't committed.
+- False trails and squares that can't be entered, on 1,500 new mazes at every level and size. All
+  were as NOTES.md says. The sparsest had a trail of two moves or more for every 5.3 moves.
+- The keys of those mazes, and of 744 starred ones: no arrow's line passes under another step's spot.
+- All 54,591 possible stars on those mazes, in the model, to find the extremes: the longest search
+  for a way with no revisit, the most visits to a square, the largest shortcuts, and refusals of a
+  star that leaves the length as it was. Those and every star on 40 easy mazes, 811 in all, were run
+  through the program. Each line, key and refusal was right, and so was the square that the key says
+  to come back to, including the 19 keys that say "some square".
+- `--hand left` against `--hand right` for 300 easy seeds, which never had the same route.
+- The largest pack, `--pack 0,0,30 --size 10 --seed 999999999 --hand both`, which took 60 s. Its
+  left-handed booklets printed on A4 in Chromium as 30, 8 and 30 pages.
+- A sheet for a 5 mm die on a 10x10 board, a crowded key and a page of hints, viewed in gray.
+- Folders' names with spaces, accents, a newline or invalid UTF-8, a deleted working folder, and an
+  empty environment. With standard output full or closed, it saves the pages, says that it couldn't
+  print, and exits with 101.
+- A failed sync, a failed rename and a kill during a save. The earlier pages stayed whole, and the
+  next run cleared the temporary file that the kill left.
+
+Nothing was tried on paper, with a real die, or in another browser.
+
 ## 2027-01-09, at 2fa2493: no bug found
 
 ### For the owner to decide
