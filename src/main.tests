@@ -387,3 +387,27 @@ test "a star is refused if the maze could then be finished without a revisit" wi
     () => expect_refused(options, "--star there would let the die get home without coming back")
   )
 }
+
+test "an easy maze takes a star that opens a way home with no revisit" with scenarios {
+  set_time_limit(120s)
+  (options, printout) = each(
+    (
+      "--level easy --seed 5 --star C3",
+      "star on C3: 7 moves, was 15\n./easy-5x5-5-star-C3-right-sheet.svg\n./easy-5x5-5-star-C3-right-key.svg\n",
+    ),
+    (
+      "--level easy --seed 701 --star D2 --hand both",
+      "star on D2: 8 moves, was 16\n./easy-5x5-701-star-D2-both-right-sheet.svg\n./easy-5x5-701-star-D2-both-right-key.svg\n./easy-5x5-701-star-D2-both-left-sheet.svg\n./easy-5x5-701-star-D2-both-left-key.svg\n",
+    ),
+  )
+
+  with_tool(() => {
+    expect run_command(options) == CommandResult { stdout: printout }
+    pages = printout.lines()[1..].map(path => saved(path.trim_prefix("./")))
+    for pair in pages.chunks(2) {
+      expect game_in(pair[0]).can_finish_without_revisit()
+      expect_key_solves(pair[0], pair[1])
+      for page in pair { expect_printable(page) }
+    }
+  })
+}
