@@ -5,7 +5,7 @@ import ./generate { generate }
 import ./maze { Place, adds_star }
 import ./puzzle { Puzzle }
 import ./recipe { Recipe }
-import ./rules { keeps_rules }
+import ./rules { keeps_rules, needs_revisit }
 import ./star
 import ./twins { are_twins, twin_walk }
 
@@ -40,6 +40,12 @@ pub fn make(caption: Caption) -> Handout {
 pub fn Handout.with_star(self, place: Place) -> Handout {
   proved require not is_twin(@caption) and @caption.star is none
   claim if succeeds { result.caption == Caption { ..@caption, star: place } }
+
+  // An easy maze takes a star on any numbered square but home. The others have to keep a revisit.
+  claim succeeds
+    == (@puzzle.maze.square(place) is some(:number(_))
+      and place != @puzzle.maze.home
+      and (@caption.recipe.level == :easy or needs_revisit(@puzzle.maze.with_star(place))))
 
   Handout { caption: Caption { ..@caption, star: place }, puzzle: star.add(@puzzle, place) }
 }
