@@ -1,16 +1,12 @@
 # Notes
 
 ## Open questions
-- Should a star be allowed to open a way home that never comes back to a square? The star ticket
-  lifts the numeric limits and the single solution, but doesn't name rule 3. So rule 3 stands, and
-  such a star is refused with exit 2, as in `--level easy --seed 701 --star D2`. That's about one
-  numbered square in thirty. To allow it, rule 3 and the sheet's "You'll have to come back to some
-  squares" would both have to change.
+None.
 
 ## Rules that must always hold
 1. I can always get the die home, and the key never shows a move that the rules forbid.
 2. There's no shorter way home than the key's.
-3. I can't finish a maze of any level, starred or not, without coming back to a square.
+3. I can't finish a maze without coming back to a square, unless it's an easy one with a star.
 4. The die in the pictures is a real one: it turns as mine does, and never becomes its mirror image.
 5. The sheet shows the very maze and die that the key solves, and gives away nothing of the route.
 6. The same seed and options give me the same maze again, so I can reprint a lost key.
@@ -21,6 +17,7 @@
    gives nothing of any route away.
 10. A starred maze differs from the plain one in just the square that I named.
 11. Saving a starred maze never replaces the plain maze's pages, or those with a star elsewhere.
+12. No page tells me that I have to come back to a square when I needn't.
 
 ## Other rules
 - The start is a free square in the bottom row's left half. Home is a numbered square in the top
@@ -41,7 +38,10 @@
 - A starred maze's pages end their subtitle with "star on C3", and have `star-C3-` before the hand
   in their names. With `--hand both`, the twin has its star on the same square.
 - The key names a square that every way home comes back to. If a star leaves no one such square, it
-  says only that every way comes back to some square.
+  says only that every way comes back to some square. If some way never comes back, even a longer
+  one, the key says nothing of coming back.
+- Every starred easy sheet says "You may have to come back", whether or not its star opens a way
+  with no revisit. All other sheets say "You'll have to come back".
 - A key's spots get smaller on a square with more than four visits, so that they stay apart.
 - Every sheet has the key's column letters and row numbers.
 - `--hand left` gives a different maze from `--hand right`, and not a mirror image. `--hand both`

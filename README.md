@@ -22,9 +22,9 @@ twin, which has every 3 and 4 exchanged and the same route.
 
 If a maze is too much for one player, `--star C3` makes the same maze with that numbered square
 turned into a star, and a new key. Its files have their own names, so the plain ones stay. A star
-may shorten the route or open other ways home, or it may change nothing. It's refused if it would
-let the die get home without coming back to any square, as about one numbered square in thirty
-would.
+may shorten the route or open other ways home, or it may change nothing. On an easy maze, it may
+let the die get home without coming back to any square, so the sheet says only that you may have to.
+On a medium or hard maze, such a star is refused.
 
 ## Running it
 
@@ -80,16 +80,17 @@ pages show them correctly is only tested, and so is that a maze is found at all.
 - A starred maze differs from the plain one in just the square that you named, which had a number
   and now has a star. The same goes for its twin. That a name such as C3 means the square in the
   sheet's column C and row 3 is only tested.
-- The check on a star refuses a square of the board only if it's HOME, is already a star, or would
-  open a way home that never comes back to a square, and it always refuses those. That the command
-  accepts every other square is only tested.
+- The check on a star refuses a square of the board only if it's HOME, is already a star, or, on a
+  medium or hard maze, would open a way home that never comes back to a square. It always refuses
+  those. That the command accepts every other square is only tested.
 - When a star's square is refused, nothing is saved, no folder is made, and no result is printed.
 
 **Checked on every run,** by checks that are proved to let no bad maze through. A maze that fails
 one is never saved: the program looks for another, or stops.
 - The key's route is legal, and gets home.
 - No way home is shorter.
-- At every level, with or without a star, every way home comes back to some square.
+- Every way home comes back to some square, unless it's an easy maze with a star. For those, whether
+  it does is worked out exactly.
 
 These are checked in the same way, but before any star is added, so a starred maze may break them:
 - There's a particular square that every way home has to come back to. After a star, the key names
@@ -109,6 +110,7 @@ These are checked in the same way, but before any star is added, so a starred ma
   square to come back to. The tests work out where each shape lands on the page, read the board,
   dice, spots, arrows and tiles from that, and play the key against its sheet by the model. They do
   so for the files that the command saves too.
+- That a sheet or a key says that you have to come back to a square only when that's true.
 - That a starred maze's files never have the name of the plain maze's, or of those with another
   star, and that the line about the star has the right lengths.
 - That a strip shows its hints, in pictures and words that agree with the key, and nothing more.

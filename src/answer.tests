@@ -24,6 +24,7 @@ pub fn expect_key_solves(sheet: Str, key: Str) {
   expect_tiles_follow(squares, tiles)
   expect_map_follows(squares, shapes)
   expect_true_legend(game, squares, shapes)
+  expect_true_promise(game, texts_of(on_sheet).join(" "))
 }
 
 pub fn expect_hints_help(strip: [Shape], sheet: Str, key: Str) {
@@ -90,12 +91,26 @@ fn expect_map_follows(squares: [(Int, Int)], shapes: [Shape]) {
 fn expect_true_legend(game: Game, squares: [(Int, Int)], shapes: [Shape]) {
   texts = texts_of(shapes)
   expect texts.has("Home in {game.fewest_moves() else panic("no way home")} moves")
+  if game.can_finish_without_revisit() {
+    expect texts.has("There's no shorter way home.")
+    expect not texts.any(text => text.contains("avoid") or text.contains("back"))
+    return
+  }
+
   crossing = only(texts.filter_map(text => text.strip_prefix("back to ")?.strip_suffix(".")))
   if crossing.strip_prefix("square ") is some(name) {
     expect not game.can_finish_without_returning_to(square_named(name, shapes))
   } else {
     // It may only leave the square unnamed if there's none to name.
-    expect crossing == "some square" and not game.can_finish_without_revisit()
+    expect crossing == "some square"
     expect squares.all(square => game.can_finish_without_returning_to(square))
   }
+}
+
+// Only a starred easy sheet leaves it open whether the player has to come back to a square.
+fn expect_true_promise(game: Game, words: Str) {
+  is_open = words.contains("Level easy ·") and words.contains("· star on ")
+  expect words.contains("You may have to come back to some squares") == is_open
+  expect words.contains("You'll have to come back to some squares") == not is_open
+  expect is_open or not game.can_finish_without_revisit()
 }

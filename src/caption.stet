@@ -19,6 +19,10 @@ pub fn Caption.number_label(self) -> Html {
   if @number is some(number) { svg.label(50, 85, "Maze {number}", :heading) } else { "" }
 }
 
+// Whether the sheet says that the player will have to come back to a square. It doesn't go by the
+// route, which that would give away.
+pub fn Caption.promises_revisit(self) -> Bool { @star is none or @recipe.level != :easy }
+
 pub fn Caption.description(self) -> Text {
   Recipe { level, side, hand, seed } = @recipe
   pairing = if @is_paired { " · made with --hand both" } else { "" }

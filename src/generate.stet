@@ -25,7 +25,7 @@ pub fn generate(recipe: Recipe) -> Puzzle uses nothing {
   claim if succeeds { is_mostly_numbered(result.maze, recipe.side) }
   claim if succeeds { suits_level(result.route, recipe) }
   claim if succeeds { is_only_solution(result.maze, result.route) }
-  claim if succeeds { result.crossing is not none }
+  claim if succeeds { result.revisit is :at(_) }
 
   var rng = random.new(recipe.seed)
   for _ in 0..attempts {
@@ -35,7 +35,7 @@ pub fn generate(recipe: Recipe) -> Puzzle uses nothing {
       panic("a maze with no bypass has a second solution")
     }
 
-    if puzzle.crossing is none {
+    if puzzle.revisit is not :at(_) {
       panic("a maze with one solution has no square to come back to")
     }
 

@@ -12,8 +12,12 @@ import ./twins { are_twins, twin_walk }
 pub type Handout { pub readonly caption: Caption, pub readonly puzzle: Puzzle }
   claim @puzzle.hand == @caption.recipe.hand
   claim if @caption.star is none {
-    keeps_rules(@puzzle.maze, @puzzle.route, @caption.recipe) and @puzzle.crossing is not none
+    keeps_rules(@puzzle.maze, @puzzle.route, @caption.recipe) and @puzzle.revisit is :at(_)
   }
+  // Every way home comes back to a square, unless it's an easy maze with a star.
+  claim needs_revisit(@puzzle.maze) or @caption.recipe.level == :easy and @caption.star is not none
+  // Its sheet never promises a revisit that can be avoided.
+  claim if @caption.promises_revisit() { needs_revisit(@puzzle.maze) }
   // It's the maze that its caption gives anyone, or for the second of a pair, that maze's twin. A
   // starred one differs from that in just the square that its caption names.
   claim if is_twin(@caption) {
@@ -47,7 +51,8 @@ pub fn Handout.with_star(self, place: Place) -> Handout {
       and place != @puzzle.maze.home
       and (@caption.recipe.level == :easy or needs_revisit(@puzzle.maze.with_star(place))))
 
-  Handout { caption: Caption { ..@caption, star: place }, puzzle: star.add(@puzzle, place) }
+  puzzle = star.add(@puzzle, place, @caption.recipe.level)
+  Handout { caption: Caption { ..@caption, star: place }, puzzle }
 }
 
 pub fn Handout.twin(self) -> Handout {

@@ -33,16 +33,13 @@ pub fn draw(caption: Caption, puzzle: Puzzle) -> Html uses nothing {
 }
 
 fn legend(puzzle: Puzzle) -> Html {
-  square = if puzzle.crossing is some(place) {
-    "square {board.name_of(place)}"
-  } else {
-    "some square"
+  verdict: List<Text> = match puzzle.revisit {
+    :at(place) => no_way_avoids("square {board.name_of(place)}")
+    :somewhere => no_way_avoids("some square")
+    :avoidable => ["There's no shorter way home."]
   }
 
-  lines = [
-    "There's no shorter way home,",
-    "and none that avoids coming",
-    "back to {square}.",
+  lines = verdict + [
     "",
     "Follow the numbered spots",
     "from 0, at the start. Each visit",
@@ -59,4 +56,8 @@ fn legend(puzzle: Puzzle) -> Html {
   ]
 
   "{svg.label(0, 0, "Home in {puzzle.moves()} moves", :heading)}{paragraph(0, 65, lines, :body)}"
+}
+
+fn no_way_avoids(square: Str) -> List<Text> {
+  ["There's no shorter way home,", "and none that avoids coming", "back to {square}."]
 }

@@ -380,9 +380,16 @@ test "a wrong star is refused, and nothing is saved" with scenarios {
   with_tool(() => expect_refused(options, message))
 }
 
-// With the second, the shortest route still has a revisit, but a longer one has none.
-test "a star is refused if the maze could then be finished without a revisit" with scenarios {
-  options = each("-l easy -s 701 --star D2", "-l easy -s 10 --star B3 --hand both")
+// With the last, the shortest route still has a revisit, but a longer one has none.
+test "a star is refused if a medium or hard maze could then be finished without a revisit"
+    with scenarios {
+  set_time_limit(120s)
+  options = each(
+    "--level medium --seed 1 --star C5",
+    "--level hard --seed 1 --star C3",
+    "-l medium --size 5 -s 28 --star B3 --hand both",
+  )
+
   with_tool(
     () => expect_refused(options, "--star there would let the die get home without coming back")
   )
@@ -409,5 +416,14 @@ test "an easy maze takes a star that opens a way home with no revisit" with scen
       expect_key_solves(pair[0], pair[1])
       for page in pair { expect_printable(page) }
     }
+  })
+}
+
+test "a key doesn't call its own revisit unavoidable if a longer way has none" with scenarios {
+  with_tool(() => {
+    [sheet_page, key_page] = all_pages("-l easy -s 10 --star B3") else panic("expected two files")
+    expect game_in(sheet_page).can_finish_without_revisit()
+    expect texts_in(key_page).has("visit 2 of 2")
+    expect_key_solves(sheet_page, key_page)
   })
 }

@@ -115,7 +115,8 @@ pub fn shapes_in(svg: Str) -> List<Shape> {
       "title" | "/title" | "/text" => {}
       else => {
         kind = Kind.from_name(name) else panic("unknown tag {name}")
-        shapes.push(group.shape(kind, attributes, if kind is :text { text } else { "" }))
+        words = if kind is :text { text.replace("&#39;", "'") } else { "" }
+        shapes.push(group.shape(kind, attributes, words))
       }
     }
   }
@@ -205,7 +206,7 @@ fn outline(kind: Kind, attributes: Map<Text, Text>, text: Str) -> List<Point> {
     :path => path_corners(attributes["d"])
     :text => {
       size = number(attributes, "font-size")
-      width = letter_width * size * F64(text.replace("&#39;", "'").char_count())
+      width = letter_width * size * F64(text.char_count())
       left = match attributes.get("text-anchor") else "start" {
         "middle" => x - width / 2.0
         "end" => x - width

@@ -8,11 +8,14 @@ import ./rules { comes_back, keeps_rules, needs_revisit, visits }
 import ./search
 import ./twins { are_twins, rules_carry_over, twin_walk, visits_carry_over, way_carries_over }
 
+// Whether every way home comes back to one and the same square, or else to some square.
+pub type Revisit = at(Place) | somewhere | avoidable
+
 pub type Puzzle {
   pub readonly maze: Maze,
   pub readonly hand: Hand,
   pub readonly route: List<Position>,  // from the start to home, with both
-  pub readonly crossing: Place?,       // a square that nobody can avoid coming back to, if any
+  pub readonly revisit: Revisit,
 }
   // The key is legal, and gets the die home.
   claim is_way_home(@maze, @route)
@@ -20,11 +23,11 @@ pub type Puzzle {
   claim every other: List<Position> {
     if is_way_home(@maze, other) { other.size >= @route.size }
   }
-  // Every way home comes back to some square.
-  claim needs_revisit(@maze)
-  // Every way home stands on the crossing at least twice.
+  // A revisit is called avoidable exactly when some way home has none.
+  claim (@revisit is :avoidable) == not needs_revisit(@maze)
+  // If a square is named, every way home stands on it at least twice.
   claim every other: List<Position> {
-    if is_way_home(@maze, other) and @crossing is some(place) { visits(other, place) >= 2 }
+    if is_way_home(@maze, other) and @revisit is :at(place) { visits(other, place) >= 2 }
   }
   // The key never asks for a die other than the one that the sheet names.
   claim every position in @route { is_real(position.die, @hand) }
@@ -34,7 +37,7 @@ pub fn Puzzle.moves(self) -> Int { @route.size - 1 }
 // Returns the same puzzle for the mirror-image die.
 pub fn Puzzle.twin(self) -> Puzzle {
   claim are_twins(@maze, result.maze) and result.hand != @hand
-  claim result.route == twin_walk(@route) and result.crossing == @crossing
+  claim result.route == twin_walk(@route) and result.revisit == @revisit
   claim result.route.map(position => position.place) == @route.map(position => position.place)
   claim every recipe: Recipe {
     if keeps_rules(@maze, @route, recipe) { keeps_rules(result.maze, result.route, recipe) }
@@ -49,19 +52,27 @@ pub fn Puzzle.twin(self) -> Puzzle {
   prove every other: List<Position> {
     if is_way_home(maze, other) {
       other.size >= @route.size
-        and comes_back(other)
-        and if @crossing is some(place) { visits(other, place) >= 2 }
+        and if needs_revisit(@maze) { comes_back(other) }
+        and if @revisit is :at(place) { visits(other, place) >= 2 }
     }
   } by {
     way_carries_over(maze, @maze, other)
     visits_carry_over(other)
   }
 
+  // So would a way home with no revisit carry over to the twin.
+  prove every way: List<Position> {
+    if is_way_home(@maze, way) and needs_revisit(maze) { comes_back(way) }
+  } by {
+    way_carries_over(@maze, maze, way)
+    visits_carry_over(way)
+  }
+
   route = @route.map(position => position.twin())
-  Puzzle { maze, hand: @hand.other(), route, crossing: @crossing }
+  Puzzle { maze, hand: @hand.other(), route, revisit: @revisit }
 }
 
-// Returns none if the maze can't be finished, or can be without coming back to a square.
+// Returns none if the maze can't be finished.
 pub fn certify(maze: Maze) -> Puzzle? {
   claim if result is some(puzzle) { puzzle.maze == maze and is_real(maze.start.die, puzzle.hand) }
   claim if result is some(puzzle) { search.shortest_route(maze) == puzzle.route }
@@ -71,13 +82,14 @@ pub fn certify(maze: Maze) -> Puzzle? {
   if not is_legal(maze, route) or not always_pays(maze, :everywhere, route.size) { return none }
   proof keeps_hand(maze, route, hand)
   for position in route {
-    crossing = position.place
-    if always_pays(maze, :only(crossing), 2) { return Puzzle { maze, hand, route, crossing } }
+    if always_pays(maze, :only(position.place), 2) {
+      return Puzzle { maze, hand, route, revisit: :at(position.place) }
+    }
   }
 
-  // A star can open a second way home, whose loops are on other squares than the first's.
-  if way_without_revisit(maze) is not none { return none }
-  Puzzle { maze, hand, route, crossing: none }
+  // A star can open a second way home, which has its loops on other squares or has none.
+  revisit: Revisit = if way_without_revisit(maze) is none { :somewhere } else { :avoidable }
+  Puzzle { maze, hand, route, revisit }
 }
 
 fn is_legal(maze: Maze, route: [Position]) -> Bool {

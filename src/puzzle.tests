@@ -5,24 +5,27 @@ test "a maze that needs a lap is certified, with its shortest route" {
   puzzle = certify(lap_maze()) else panic("refused")
   expect puzzle.route.map(position => position.place)
     == [at(0, 2), at(1, 2), at(1, 1), at(0, 1), at(0, 2), at(1, 2), at(2, 2)]
-  expect puzzle.moves() == 6 and puzzle.hand == :right and puzzle.crossing == at(0, 2)
+  expect puzzle.moves() == 6 and puzzle.hand == :right and puzzle.revisit == :at(at(0, 2))
 }
 
-test "a maze is refused if it can't be finished, or can be without a revisit" {
+test "a maze is refused if it can't be finished, but not if it can be without a revisit" {
   expect certify(maze_of("666 **6 **5", at(2, 2))) is none
-  expect certify(maze_of("666 **6 **4", at(2, 2))) is none
+  expect certify(maze_of("666 **6 **4", at(2, 2)))?.revisit == :avoidable
 }
 
-test "a maze whose ways home come back to different squares is certified, with no crossing" {
+test "a maze whose ways home come back to different squares is certified, with none named" {
   puzzle = certify(two_loop_maze()) else panic("refused")
-  expect puzzle.moves() == 8 and puzzle.crossing is none
+  expect puzzle.moves() == 8 and puzzle.revisit is :somewhere
 }
 
-test "a maze is certified exactly when a player needs a revisit to finish it" (marks: [Mark; 9]) {
+test "a maze is certified if a player can finish it, and says whether they need a revisit" (
+  marks: [Mark; 9],
+) {
   maze = generated_maze(marks)
   game = game_of(maze)
-  expect (certify(maze) is not none)
-    == (game.fewest_moves() is not none and not game.can_finish_without_revisit())
+  found = certify(maze)
+  expect (found is not none) == (game.fewest_moves() is not none)
+  expect (found?.revisit == :avoidable) == game.can_finish_without_revisit()
 }
 
 test "a maze is refused if its die can't exist" {

@@ -29,7 +29,7 @@ pub fn draw(caption: Caption, maze: Maze, die_size: Int) -> Html uses nothing {
     placed(board_left, board_top, square, board.draw(maze)),
     placed(board_left, board_top, 100, coordinates(maze.side(), square)),
     placed(60, rules_top, 100, starting_die(maze.start.die)),
-    placed(740, rules_top, 100, rules()),
+    placed(740, rules_top, 100, rules(caption.promises_revisit())),
     placed(740, rules_top + 370, 100, required_die(caption.recipe.hand, caption.is_paired)),
     label(
       page_width / 2,
@@ -69,17 +69,28 @@ fn starting_die(die: Die) -> Html {
   "{parts}"
 }
 
-fn rules() -> Html {
-  lines = [
+fn rules(promises_revisit: Bool) -> Html {
+  moving = [
     "Tip the die over one edge at a time: up, down, left or right.",
     "It may enter a numbered square only if that number is on top",
     "before you tip it. Stars are free, whatever is on top.",
-    "Get it HOME, which needs its number too. You'll have to come",
-    "back to some squares with the die turned differently.",
-    "If you're stuck, start again.",
   ]
 
-  "{label(0, 0, "How to play", :heading)}{paragraph(0, 60, lines, :body)}"
+  finishing = if promises_revisit {
+    [
+      "Get it HOME, which needs its number too. You'll have to come",
+      "back to some squares with the die turned differently.",
+      "If you're stuck, start again.",
+    ]
+  } else {
+    [
+      "Get it HOME, which needs its number too.",
+      "You may have to come back to some squares with the die",
+      "turned differently. If you're stuck, start again.",
+    ]
+  }
+
+  "{label(0, 0, "How to play", :heading)}{paragraph(0, 60, moving[..] + finishing, :body)}"
 }
 
 // Pictures the corner where 1, 2 and 3 meet, which tells the two kinds of dice apart.

@@ -2,7 +2,7 @@
 import ./board
 import ./maze { Maze, Place, adds_star }
 import ./puzzle { Puzzle, certify }
-import ./revisit { way_without_revisit }
+import ./recipe { Level }
 import ./rules { needs_revisit }
 
 pub table Refusal | reason: LogLine {
@@ -20,8 +20,9 @@ pub fn place_named(maze: Maze, name: Str) -> Place {
     else fail Refusal.off_board
 }
 
-// Returns the puzzle with a star on this square, and a new key.
-pub fn add(plain: Puzzle, place: Place) -> Puzzle {
+// Returns the puzzle with a star on this square, and a new key. Only an easy maze may then be
+// finished without a revisit.
+pub fn add(plain: Puzzle, place: Place, level: Level) -> Puzzle {
   claim if succeeds {
     adds_star(plain.maze, result.maze, place) and result.hand == plain.hand
   }
@@ -29,13 +30,13 @@ pub fn add(plain: Puzzle, place: Place) -> Puzzle {
   claim succeeds
     == (plain.maze.square(place) is some(:number(_))
       and place != plain.maze.home
-      and needs_revisit(plain.maze.with_star(place)))
+      and (level == :easy or needs_revisit(plain.maze.with_star(place))))
 
   square = plain.maze.square(place) else fail Refusal.off_board
   if place == plain.maze.home { fail Refusal.home }
   if square is :free { fail Refusal.already_free }
 
-  maze = plain.maze.with_star(place)
-  if way_without_revisit(maze) is not none { fail Refusal.no_revisit }
-  certify(maze) else panic("a starred maze that needs a revisit failed its check")
+  starred = certify(plain.maze.with_star(place)) else panic("a starred maze failed its check")
+  if starred.revisit is :avoidable and level != :easy { fail Refusal.no_revisit }
+  starred
 }

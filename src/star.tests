@@ -1,6 +1,5 @@
 import ./player { Game }
 import ./printed { every_side, printed }
-import ./recipe { Level }
 import ./samples { at, game_of, lap_maze, turn_of }
 
 test "a square is found by its name, in either case" {
@@ -38,24 +37,29 @@ test "only a name that's on the sheet is a square" {
 
 test "a place that's off the board is refused" {
   plain = certify(lap_maze()) else panic("refused")
-  expect add(plain, each(at(-1, 0), at(0, -1), at(3, 0), at(0, 3))) fails :off_board
+  expect add(
+    plain,
+    each(at(-1, 0), at(0, -1), at(3, 0), at(0, 3)),
+    each(Level.all),
+  ) fails :off_board
 }
 
 test "on every square, a star is refused for the player's reason, or has a shortest key" {
   set_time_limit(120s)
-  (_, maze) = printed(each(Level.all), each(every_side()))
+  level = each(Level.all)
+  (_, maze) = printed(level, each(every_side()))
   plain = certify(maze) else panic("refused")
   game = game_of(maze)
   for place in maze.places() {
     gentler = game.with_star((place.column, place.row))
     if place == maze.home {
-      expect add(plain, place) fails :home
+      expect add(plain, place, level) fails :home
     } else if gentler == game {
-      expect add(plain, place) fails :already_free
-    } else if gentler.can_finish_without_revisit() {
-      expect add(plain, place) fails :no_revisit
+      expect add(plain, place, level) fails :already_free
+    } else if level != :easy and gentler.can_finish_without_revisit() {
+      expect add(plain, place, level) fails :no_revisit
     } else {
-      starred = add(plain, place)
+      starred = add(plain, place, level)
       expect_solves(starred, gentler)
       expect_solves(starred.twin(), gentler.with_3_and_4_exchanged())
       expect starred.moves() <= plain.moves()
@@ -65,5 +69,6 @@ test "on every square, a star is refused for the player's reason, or has a short
 
 fn expect_solves(puzzle: Puzzle, game: Game) {
   expect game_of(puzzle.maze) == game and game.fewest_moves() == puzzle.moves()
+  expect (puzzle.revisit is :avoidable) == game.can_finish_without_revisit()
   expect game.is_solved_by(puzzle.route.map(position => turn_of(position)))
 }

@@ -36,7 +36,7 @@ grep -q -- '--size must be 5 to 10' error
 
 # A star that's refused doesn't even make the folder.
 code=0
-"$PROGRAM" --level easy --seed 701 --star D2 --out refused > printed 2> error || code=$?
+"$PROGRAM" --level medium --seed 1 --star C5 --out refused > printed 2> error || code=$?
 test $code = 2
 test ! -s printed
 test ! -e refused
