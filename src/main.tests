@@ -2,9 +2,12 @@
 import server/scenarios { CommandResult, main_host, read_file, run_command, write_file }
 import ./answer { expect_hints_help, expect_key_solves }
 import ./layout { expect_printable }
+import ./picture { shapes_in }
 import ./player { faces_of }
 import ./printed { printed }
-import ./reader { Clue, clues_in, dice_in, game_in, only, pages_in, strips_in, texts_in, texts_of }
+import ./reader {
+  Clue, clues_in, dice_in, game_in, only, pages_in, strips_in, texts_in, texts_of, tiles_in,
+}
 import ./samples { game_of }
 
 fn with_tool(scene: fn()) { scenarios.run(main, autostart: false, scene) }
@@ -425,5 +428,59 @@ test "a key doesn't call its own revisit unavoidable if a longer way has none" w
     expect game_in(sheet_page).can_finish_without_revisit()
     expect texts_in(key_page).has("visit 2 of 2")
     expect_key_solves(sheet_page, key_page)
+  })
+}
+
+test "a maze whose route is already in the pack takes its next seed" with scenarios {
+  set_time_limit(120s)
+  (options, mazes, name, hands) = each(
+    (
+      "--pack 9,0,0 --seed 12",
+      """
+        1: easy 5x5, seed 1201, 16 moves
+        2: easy 5x5, seed 1202, 15 moves
+        3: easy 5x5, seed 1203, 15 moves
+        4: easy 5x5, seed 1204, 16 moves
+        5: easy 5x5, seed 1205, 15 moves
+        6: easy 5x5, seed 1206, 16 moves
+        7: easy 5x5, seed 1207, 14 moves
+        8: easy 5x5, seed 1208, 16 moves
+        9: easy 5x5, seed 1239, 15 moves
+        """,
+      "./pack-9-0-0-12",
+      "right",
+    ),
+    (
+      "--pack 13,1,0 --seed 90 --hand both",
+      """
+        1: easy 5x5, seed 9001, 15 moves
+        2: easy 5x5, seed 9002, 14 moves
+        3: easy 5x5, seed 9003, 15 moves
+        4: easy 5x5, seed 9004, 14 moves
+        5: easy 5x5, seed 9005, 15 moves
+        6: easy 5x5, seed 9006, 15 moves
+        7: easy 5x5, seed 9007, 15 moves
+        8: easy 5x5, seed 9038, 15 moves
+        9: easy 5x5, seed 9009, 16 moves
+        10: easy 5x5, seed 9010, 14 moves
+        11: easy 5x5, seed 9011, 16 moves
+        12: easy 5x5, seed 9012, 16 moves
+        13: easy 5x5, seed 9043, 14 moves
+        14: medium 6x6, seed 9014, 29 moves
+        """,
+      "./pack-13-1-0-90",
+      "both-right both-left",
+    ),
+  )
+
+  with_tool(() => {
+    outcome = run_command(options)
+    names = hands.words().map(hand => "{name}-{hand}")
+    expect outcome == CommandResult { stdout: "{mazes}\n{booklets_saved(names)}" }
+    for booklets in names {
+      keys = pages_in(saved("{booklets[2..]}-keys.html"))
+      routes = keys.map(page => tiles_in(shapes_in(page)).map(tile => tile.square_name()))
+      expect Set.of(routes).size == mazes.lines().size
+    }
   })
 }

@@ -49,3 +49,7 @@ seq 30 > numbers
 for booklet in $(tail -n +31 printed); do
   sed -n 's/.*>Maze \([0-9]*\)<.*/\1/p' "$booklet" | diff numbers -
 done
+
+# Seed 17318 has the route of this pack's maze 6.
+"$PROGRAM" --pack 30,0,0 --seed 173 > printed
+grep -q '^18: easy 5x5, seed 17348,' printed
