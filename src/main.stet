@@ -9,7 +9,9 @@ import ./generate { NoMazeFound }
 import ./handout { Handout }
 import ./key
 import ./pack { Counts }
+import ./puzzle { Puzzle }
 import ./recipe { Level, Recipe, Side }
+import ./rules { is_same_route }
 import ./sheet
 import ./star
 
@@ -200,6 +202,11 @@ fn make_pack(options: Options, counts: Counts, seed: u64) -> List<Handout> uses 
       and every i in 0..result.size { is_maze_k(result[i].caption, i + 1, options, counts, seed) }
   }
 
+  // Nobody who has solved one maze has the answer to another.
+  claim if succeeds {
+    every i in 0..result.size { not repeats(result[i].puzzle, result[..i]) }
+  }
+
   claim every handout.make(asked) failed _ {
     fails MissingMaze(missing) and asked.number == missing.number
   }
@@ -215,6 +222,10 @@ fn make_pack(options: Options, counts: Counts, seed: u64) -> List<Handout> uses 
   }
 
   mazes
+}
+
+spec fn repeats(puzzle: Puzzle, earlier: [Handout]) -> Bool {
+  any other in earlier { is_same_route(other.puzzle.route, puzzle.route) }
 }
 
 spec fn is_maze_k(caption: Caption, k: Int, options: Options, counts: Counts, seed: Int) -> Bool {

@@ -51,6 +51,11 @@ pub spec fn needs_revisit(maze: Maze) -> Bool {
   }
 }
 
+// The same squares in the same order, whatever the die.
+pub spec fn is_same_route(a: [Position], b: [Position]) -> Bool {
+  a.size == b.size and every i in 0..a.size { a[i].place == b[i].place }
+}
+
 // How many of a route's moves end on a square that it has been on.
 pub spec fn revisits(route: [Position]) -> Int {
   last = route.last() else return 0
