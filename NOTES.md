@@ -18,6 +18,7 @@ None.
 10. A starred maze differs from the plain one in just the square that I named.
 11. Saving a starred maze never replaces the plain maze's pages, or those with a star elsewhere.
 12. No page tells me that I have to come back to a square when I needn't.
+13. No two mazes of a pack have the same route, and the seed on each one remakes it alone.
 
 ## Other rules
 - The start is a free square in the bottom row's left half. Home is a numbered square in the top
@@ -47,8 +48,11 @@ None.
 - `--hand left` gives a different maze from `--hand right`, and not a mirror image. `--hand both`
   gives the right-handed maze and its twin, which has every 3 and 4 exchanged. Those pages name
   their die and `--hand both`, and each sheet sends a player with the mirror die to the other.
-- `--pack E,M,H` makes 1 to 30 mazes, easiest first. Maze k has the seed 100×S+k, where the pack's
-  seed S is at most 999,999,999, or is picked below 10,000. It can't be given with `--level`.
+- `--pack E,M,H` makes 1 to 30 mazes, easiest first. The pack's seed S is at most 999,999,999, or is
+  picked below 10,000. It can't be given with `--level`.
+- Maze k takes the first of the seeds 100×S+k, 100×S+k+30 and 100×S+k+60 whose route is new to the
+  pack. Routes are the same if they have the same squares in the same order, whatever the die. If
+  all three repeat, or one that's tried gives no maze, maze k isn't found and the pack fails.
 - A pack is three booklets for each die: sheets, hints and keys. They print on A4 or Letter with
   nothing split and no blank page. Each sheet, key and strip shows "Maze k" and how to remake it.
 - A strip's hints come after a quarter, half and three quarters of the moves, rounded down. It shows

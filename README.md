@@ -41,7 +41,7 @@ On a medium or hard maze, such a star is refused.
 | `--pack` | | `E,M,H`: that many easy, medium and hard mazes, 1 to 30 in all. It can't be given with `--level` |
 | `-l`, `--level` | `medium` | `easy`, `medium` or `hard`: about 15, 30 or 49 moves at the usual size |
 | `--size` | 5, 6 or 7, by level | Squares along a side, from 5 to 10. A larger board has a longer route |
-| `-s`, `--seed` | random | Every page and strip shows the level, size, seed and hand, which make the same maze again. A pack's seed S is at most 999,999,999, and its maze k has the seed 100×S+k |
+| `-s`, `--seed` | random | Every page and strip shows the level, size, seed and hand, which make the same maze again. A pack's seed S is at most 999,999,999, and its maze k takes the first of the seeds 100×S+k, 100×S+k+30 and 100×S+k+60 whose route isn't already in the pack |
 | `--hand` | `right` | `right` if 1, 2 and 3 run counterclockwise around their corner, as on most Western dice, or else `left`, or `both` |
 | `--star` | | A numbered square other than HOME, such as `C3` or `c3`, to turn into a star. It needs `--seed`, and can't be given with `--pack` |
 | `--die-size` | 16 | The die's width in millimeters, from 5 to 32. The board can be up to 160 mm wide |
@@ -49,7 +49,7 @@ On a medium or hard maze, such a star is refused.
 
 It prints a line for each maze of a pack, or for a star a line like `star on C3: 10 moves, was 16`,
 and then the files' names. It exits with 2 for a wrong option or a star that's refused, and with 1
-if it can't find a maze or save a file.
+if it can't find a maze, or a new route for a pack's maze, or can't save a file.
 
 ## How sure it is
 
@@ -73,6 +73,7 @@ pages show them correctly is only tested, and so is that a maze is found at all.
 - A pack's maze k has the level, size, hand and seed described above, and is the maze that those
   give alone. The three booklets are made from the same mazes, and each sheet, key and strip is for
   the maze that it names.
+- No two mazes of a pack go through the same squares in the same order.
 - Nothing of a pack is printed or saved unless all its mazes are found.
 - The sheets booklet draws no key or hint strip, and drawing a sheet tries no moves.
 - The hints come after a quarter, half and three quarters of the moves, rounded down. From each, the
@@ -114,6 +115,7 @@ These are checked in the same way, but before any star is added, so a starred ma
 - That a starred maze's files never have the name of the plain maze's, or of those with another
   star, and that the line about the star has the right lengths.
 - That a strip shows its hints, in pictures and words that agree with the key, and nothing more.
+- That a pack doesn't give up on a maze before it has tried all three of its seeds.
 - That a booklet has every maze once and in order, and that `--hand both` saves both sets of files.
 - That a sheet, or the sheets booklet, gives nothing of a route away.
 - That the booklets print at true size on A4 and Letter, with nothing split and no blank page. That's

@@ -202,6 +202,17 @@ fn make_pack(options: Options, counts: Counts, seed: u64) -> List<Handout> uses 
       and every i in 0..result.size { is_maze_k(result[i].caption, i + 1, options, counts, seed) }
   }
 
+  // A maze passes over a seed only if that seed's route is already in the pack.
+  claim if succeeds {
+    every i in 0..result.size {
+      every skipped: u64 {
+        if is_seed_of(skipped, i + 1, seed) and skipped < result[i].caption.recipe.seed {
+          gives_repeat(Recipe { ..result[i].caption.recipe, seed: skipped }, result[..i])
+        }
+      }
+    }
+  }
+
   // Nobody who has solved one maze has the answer to another.
   claim if succeeds {
     every i in 0..result.size { not repeats(result[i].puzzle, result[..i]) }
@@ -215,13 +226,34 @@ fn make_pack(options: Options, counts: Counts, seed: u64) -> List<Handout> uses 
   for index, level in counts.levels() {
     invariant mazes.size == index
 
-    number = index + 1
-    caption = options.caption(level, 100 * seed + u64(number), number)
-    made = handout.make(caption) catch NoMazeFound(_) { fail MissingMaze { number } }
-    mazes.push(made)
+    mazes.push(next_maze(options, level, seed, mazes))
   }
 
   mazes
+}
+
+// A pack has at most 30 mazes, so no two of them try the same seed.
+const seed_offsets = [0, 30, 60]
+
+// Returns the next maze of a pack, from the first of its seeds that gives a new route.
+fn next_maze(options: Options, level: Level, seed: u64, earlier: [Handout]) -> Handout {
+  number = earlier.size + 1
+  for offset in seed_offsets {
+    caption = options.caption(level, 100 * seed + u64(number + offset), number)
+    made = handout.make(caption) catch NoMazeFound(_) { fail MissingMaze { number } }
+    if not earlier.any(other => other.puzzle.has_route_of(made.puzzle)) { return made }
+  }
+
+  fail MissingMaze { number }
+}
+
+spec fn is_seed_of(own_seed: Int, k: Int, pack_seed: Int) -> Bool {
+  first = 100 * pack_seed + k
+  own_seed == first or own_seed == first + 30 or own_seed == first + 60
+}
+
+spec fn gives_repeat(recipe: Recipe, earlier: [Handout]) -> Bool {
+  generate.generate(recipe) returns puzzle and repeats(puzzle, earlier)
 }
 
 spec fn repeats(puzzle: Puzzle, earlier: [Handout]) -> Bool {
@@ -240,7 +272,7 @@ spec fn is_maze_k(caption: Caption, k: Int, options: Options, counts: Counts, se
   caption.number is some(number)
     and number == k
     and caption.recipe.level == level
-    and caption.recipe.seed == 100 * seed + k
+    and is_seed_of(caption.recipe.seed, k, seed)
     and has_size_and_hand(caption.recipe, options)
     and caption.is_paired == (options.hand == :both)
     and caption.star is none

@@ -484,3 +484,42 @@ test "a maze whose route is already in the pack takes its next seed" with scenar
     }
   })
 }
+
+test "a maze whose seed was passed over is remade alone from the one that its pages show"
+    with scenarios {
+  set_time_limit(120s)
+  with_tool(() => {
+    expect run_command("--pack 9,0,0 --seed 12").exit_code == 0
+    [sheets, hints, keys] = ["sheets", "hints", "keys"].map(
+      kind => pages_in(saved("pack-9-0-0-12-right-{kind}.html"))
+    ) else panic("expected three booklets")
+    strip = only(strips_in(hints[2]))
+    for texts in [texts_in(sheets[8]), texts_of(strip), texts_in(keys[8])] {
+      expect texts.has("Maze 9") and texts.has("Level easy · size 5 · seed 1239 · right-handed die")
+    }
+
+    [sheet_alone, key_alone] = saved_pages("-l easy -s 1239")
+    expect_key_solves(sheet_alone, keys[8])
+    expect_key_solves(sheets[8], key_alone)
+    expect_hints_help(strip, sheet_alone, key_alone)
+  })
+}
+
+// No pack is known to repeat all three, so the earlier mazes are made to match.
+test "maze 4 takes the first of its seeds with a new route, and is missing if there's none" {
+  set_time_limit(120s)
+  (seeds, taken): ([u64; 3], u64?) = each(
+    ([701, 734, 764], 704),
+    ([704, 702, 764], 734),
+    ([734, 702, 704], 764),
+    ([764, 704, 734], none),
+  )
+
+  options = Options { pack: none, level: none, size: none, seed: none, star: none, out: none }
+  earlier = seeds.map(seed => handout.make(options.caption(:easy, seed, none)))
+  if taken is some(seed) {
+    expect next_maze(options, :easy, 7, earlier).caption == options.caption(:easy, seed, 4)
+  } else {
+    expect next_maze(options, :easy, 7, earlier) fails MissingMaze { number: 4 }
+  }
+}

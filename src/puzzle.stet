@@ -4,7 +4,7 @@ import ./die { Direction, Hand, is_real }
 import ./maze { Maze, Place, Position, is_move, is_walk, is_way_home }
 import ./recipe { Recipe }
 import ./revisit { way_without_revisit }
-import ./rules { comes_back, keeps_rules, needs_revisit, visits }
+import ./rules { comes_back, is_same_route, keeps_rules, needs_revisit, visits }
 import ./search
 import ./twins { are_twins, rules_carry_over, twin_walk, visits_carry_over, way_carries_over }
 
@@ -33,6 +33,12 @@ pub type Puzzle {
   claim every position in @route { is_real(position.die, @hand) }
 
 pub fn Puzzle.moves(self) -> Int { @route.size - 1 }
+
+pub fn Puzzle.has_route_of(self, other: Puzzle) -> Bool {
+  claim result == is_same_route(@route, other.route)
+
+  @route.map(position => position.place) == other.route.map(position => position.place)
+}
 
 // Returns the same puzzle for the mirror-image die.
 pub fn Puzzle.twin(self) -> Puzzle {
