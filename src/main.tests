@@ -78,13 +78,21 @@ test "two runs with no seed make different mazes" with scenarios {
   })
 }
 
-test "another die size replaces the sheet, with the same maze and the same key" with scenarios {
+test "another die size adds a sheet, with the same maze and the same key" with scenarios {
   with_tool(() => {
     [small, first_key] = saved_pages("-l easy -s 5")
     [large, second_key] = saved_pages("-l easy -s 5 --die-size 32")
     expect small.contains("a die of 16 mm") and large.contains("a die of 32 mm")
     expect game_in(large) == game_in(small) and second_key == first_key
-    expect saved("easy-5x5-5-right-sheet.svg") == large
+    expect saved("easy-5x5-5-right-sheet.svg") == small
+  })
+}
+
+test "a sheet's name ends with its die's size, unless that's 16 mm" with scenarios {
+  (size, sheet_name) = each((16, "sheet.svg"), (19, "sheet-19mm.svg"))
+  with_tool(() => {
+    expect run_command("--level easy --seed 5 --die-size {size}")
+      == CommandResult { stdout: "./easy-5x5-5-right-{sheet_name}\n./easy-5x5-5-right-key.svg\n" }
   })
 }
 
