@@ -531,3 +531,23 @@ test "maze 4 takes the first of its seeds with a new route, and is missing if th
     expect next_maze(options, :easy, 7, earlier) fails MissingMaze { number: 4 }
   }
 }
+
+test "whatever the dice's sizes, saving for one changes no file that was saved for another"
+    with scenarios {
+  set_time_limit(120s)
+  (options, dice) = each(
+    ("-l easy -s 5", 1),
+    ("-l easy -s 5 --star C3 --hand both", 2),
+    ("--pack 1,0,0 -s 7 --hand both", 2),
+  )
+
+  with_tool(() => {
+    var kept = Map<Text, Text>()
+    for size in 5..=32 {
+      expect run_command("{options} --die-size {size}").exit_code == 0
+      expect kept.filter_map((path, page) => if saved(path) == page { none } else { path }) == []
+      for path in saved_files() { kept[path] = saved(path) }
+      expect kept.count((_, page) => page.contains("a die of {size} mm")) == dice
+    }
+  })
+}
