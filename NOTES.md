@@ -1,7 +1,9 @@
 # Notes
 
 ## Open questions
-None.
+- Should a save look at the sheet that it replaces? Rule 14 is kept by the files' names alone. A
+  sheet that an earlier version saved for another die has the 16 mm name, so saving that maze for
+  16 mm replaces it. Its own command makes it again, under its new name.
 
 ## Rules that must always hold
 1. I can always get the die home, and the key never shows a move that the rules forbid.
@@ -19,6 +21,7 @@ None.
 11. Saving a starred maze never replaces the plain maze's pages, or those with a star elsewhere.
 12. No page tells me that I have to come back to a square when I needn't.
 13. No two mazes of a pack have the same route, and the seed on each one remakes it alone.
+14. Saving a sheet never replaces one for another size of die.
 
 ## Other rules
 - The start is a free square in the bottom row's left half. Home is a numbered square in the top
@@ -59,7 +62,8 @@ None.
   no more of the route, and doesn't give its length.
 - Whether the die is too large goes by the largest board that's really in the pack.
 - Nothing is printed or saved until every maze has been found.
-- `--die-size` only scales the sheets. It isn't in a file's name, so new sheets replace the old.
+- `--die-size` only scales the sheets. For any size but 16, the name of a sheet or a sheets booklet
+  ends with it, as in `-sheet-19mm.svg`. Keys and hints are the same for every size.
 - `--out` may lead through links. A link that has a file's own name is refused, and left as it is.
 - Files are saved in the order that they're printed, so a run that fails to save or is stopped may
   leave sheets with no keys.

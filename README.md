@@ -31,7 +31,7 @@ On a medium or hard maze, such a star is refused.
     stet build
     tmp/main                                        # a new medium maze, in this folder
     tmp/main --level hard --seed 7 --out mazes      # mazes/hard-7x7-7-right-sheet.svg and -key.svg
-    tmp/main --level easy --hand left --die-size 19
+    tmp/main --level easy --seed 5 --die-size 19    # easy-5x5-5-right-sheet-19mm.svg and -key.svg
     tmp/main --level easy --seed 701 --star C3      # easy-5x5-701-star-C3-right-sheet.svg and -key.svg
     tmp/main --pack 4,2,1 --seed 7                  # pack-4-2-1-7-right-sheets.html, -hints, -keys
     tmp/main --pack 4,2,1 --hand both --out club
@@ -44,7 +44,7 @@ On a medium or hard maze, such a star is refused.
 | `-s`, `--seed` | random | Every page and strip shows the level, size, seed and hand, which make the same maze again. A pack's seed S is at most 999,999,999, and its maze k takes the first of the seeds 100×S+k, 100×S+k+30 and 100×S+k+60 whose route isn't already in the pack |
 | `--hand` | `right` | `right` if 1, 2 and 3 run counterclockwise around their corner, as on most Western dice, or else `left`, or `both` |
 | `--star` | | A numbered square other than HOME, such as `C3` or `c3`, to turn into a star. It needs `--seed`, and can't be given with `--pack` |
-| `--die-size` | 16 | The die's width in millimeters, from 5 to 32. The board can be up to 160 mm wide |
+| `--die-size` | 16 | The die's width in millimeters, from 5 to 32. The board can be up to 160 mm wide. For any size but 16, the name of a sheet or a sheets booklet ends with it, as in `-sheet-19mm.svg` |
 | `-o`, `--out` | `.` | The folder to save in, which is made if it's missing |
 
 It prints a line for each maze of a pack, or for a star a line like `star on C3: 10 moves, was 16`,
@@ -114,6 +114,7 @@ These are checked in the same way, but before any star is added, so a starred ma
 - That a sheet or a key says that you have to come back to a square only when that's true.
 - That a starred maze's files never have the name of the plain maze's, or of those with another
   star, and that the line about the star has the right lengths.
+- That saving for one size of die changes no file that was saved for another.
 - That a strip shows its hints, in pictures and words that agree with the key, and nothing more.
 - That a pack doesn't give up on a maze before it has tried all three of its seeds.
 - That a booklet has every maze once and in order, and that `--hand both` saves both sets of files.

@@ -151,7 +151,8 @@ fn save_pages(out: cli.File?, made: Handout, die_size: Int) {
   claim before die_picture.draw(die, _) { is_real(die, made.caption.recipe.hand) }
 
   name = made.caption.file_stem()
-  save(out, "{name}-sheet.svg", sheet.draw(made.caption, made.puzzle.maze, die_size).xml())
+  sheet_page = sheet.draw(made.caption, made.puzzle.maze, die_size)
+  save(out, "{name}-sheet{size_suffix(die_size)}.svg", sheet_page.xml())
   save(out, "{name}-key.svg", key.draw(made.caption, made.puzzle).xml())
 }
 
@@ -290,9 +291,15 @@ fn save_booklets(out: cli.File?, pack_name: Str, mazes: [Handout], die_size: Int
   }
 
   name = "{pack_name}-{mazes[0].caption.hand_name()}"
-  save(out, "{name}-sheets.html", booklet.sheets(mazes, die_size))
+  save(out, "{name}-sheets{size_suffix(die_size)}.html", booklet.sheets(mazes, die_size))
   save(out, "{name}-hints.html", booklet.hint_strips(mazes))
   save(out, "{name}-keys.html", booklet.keys(mazes))
+}
+
+// What a sheet's name ends with, so that it never replaces one for another die. The usual size
+// goes without saying.
+fn size_suffix(die_size: Int) -> Text {
+  if die_size == 16 { "" } else { "-{die_size}mm" }
 }
 
 fn save(out: cli.File?, name: Str, page: Str) {

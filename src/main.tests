@@ -14,12 +14,19 @@ fn with_tool(scene: fn()) { scenarios.run(main, autostart: false, scene) }
 
 fn saved(path: Str) -> Text { read_file(path) else panic("{path} wasn't saved") }
 
+// What the names of the sheets end with, for these options.
+fn suffix_for(options: Str) -> Text {
+  size = options.cut_text("--die-size ").1?.words().first() else "16"
+  if size == "16" { "" } else { "-{size}mm" }
+}
+
 // Runs the command, and returns its sheet and its key.
 fn saved_pages(options: Str) -> [Text; 2] {
   outcome = run_command(options)
   [first, second] =
     outcome.stdout.lines().map(line => line.trim_prefix("./")) else panic("expected two files")
-  expect outcome.exit_code == 0 and first.ends_with("-sheet.svg") and second.ends_with("-key.svg")
+  expect outcome.exit_code == 0 and second.ends_with("-key.svg")
+  expect first == second.replace("-key.svg", "-sheet{suffix_for(options)}.svg")
   [saved(first), saved(second)]
 }
 
@@ -28,8 +35,8 @@ test "saves a maze that can be played from its sheet" with scenarios {
   with_tool(() => {
     name = "a/b/hard-5x5-9-left"
     expect run_command("--level hard --size 5 --seed 9 --hand left --die-size 19 --out a/b")
-      == CommandResult { stdout: "{name}-sheet.svg\n{name}-key.svg\n" }
-    page = saved("{name}-sheet.svg")
+      == CommandResult { stdout: "{name}-sheet-19mm.svg\n{name}-key.svg\n" }
+    page = saved("{name}-sheet-19mm.svg")
     game = game_in(page)
     expect game.board.size == 5 and game.fewest_moves() is not none
     expect not game.can_finish_without_revisit()
@@ -160,17 +167,20 @@ test "a key that can't be saved is reported, after its sheet" with scenarios {
 
 test "a full disk is reported, and leaves the pages from an earlier run whole" with scenarios {
   with_tool(() => {
-    pages = saved_pages("-l easy -s 1")
+    pages = saved_pages("-l easy -s 2")
+    write_file("easy-5x5-1-right-sheet.svg", pages[0])
+    write_file("easy-5x5-1-right-key.svg", pages[1])
     main_host().edit_disk(disk => { disk.free_bytes = 1000 })
-    outcome = run_command("-l easy -s 1 --die-size 19")
+    outcome = run_command("-l easy -s 1")
     expect outcome.exit_code == 1 and outcome.stdout == "" and outcome.stderr.contains("full")
     expect [saved("easy-5x5-1-right-sheet.svg"), saved("easy-5x5-1-right-key.svg")] == pages
   })
 }
 
 // Returns what the command prints for a pack's files, and checks that it saved those and no others.
-fn booklets_saved(names: [Str]) -> Text {
-  paths = names.flat_map(name => ["sheets", "hints", "keys"].map(kind => "{name}-{kind}.html"))
+fn booklets_saved(names: [Str], suffix: Str = "") -> Text {
+  kinds: List<Text> = ["sheets{suffix}", "hints", "keys"]
+  paths = names.flat_map(name => kinds.map(kind => "{name}-{kind}.html"))
   expect saved_files().sorted() == paths.map(path => "{path.trim_prefix("./")}").sorted()
   paths.map(path => "{path}\n").join("")
 }
@@ -213,7 +223,8 @@ test "a pack prints its mazes, and saves three booklets for each die" with scena
   with_tool(() => {
     outcome = run_command(options)
     names = hands.words().map(hand => "{name}-{hand}")
-    expect outcome == CommandResult { stdout: "{mazes}{booklets_saved(names)}" }
+    expect outcome
+      == CommandResult { stdout: "{mazes}{booklets_saved(names, suffix_for(options))}" }
   })
 }
 
@@ -235,7 +246,7 @@ test "maze k is the same in all three booklets, and when it's made alone from it
   (hand, name) = each(("left", "left"), ("both", "both-right"), ("both", "both-left"))
   with_tool(() => {
     expect run_command("--pack 1,1,0 -s 3 --size 5 --hand {hand} --die-size 20").exit_code == 0
-    sheets = pages_in(saved("pack-1-1-0-5x5-3-{name}-sheets.html"))
+    sheets = pages_in(saved("pack-1-1-0-5x5-3-{name}-sheets-20mm.html"))
     strips = strips_in(only(pages_in(saved("pack-1-1-0-5x5-3-{name}-hints.html"))))
     keys = pages_in(saved("pack-1-1-0-5x5-3-{name}-keys.html"))
     expect sheets.size == 2 and strips.size == 2 and keys.size == 2
@@ -252,7 +263,7 @@ test "maze k is the same in all three booklets, and when it's made alone from it
 
       expect run_command("-l {level} --size 5 -s {301 + i} --hand {hand} --die-size 20").exit_code
         == 0
-      for (kind, page) in [("sheet", sheets[i]), ("key", keys[i])] {
+      for (kind, page) in [("sheet-20mm", sheets[i]), ("key", keys[i])] {
         alone = saved("{level}-5x5-{301 + i}-{name}-{kind}.svg")
         expect page.lines().filter(line => not line.contains(">Maze {i + 1}<")) == alone.lines()
       }
@@ -414,8 +425,8 @@ test "an easy maze takes a star that opens a way home with no revisit" with scen
       "star on C3: 7 moves, was 15\n./easy-5x5-5-star-C3-right-sheet.svg\n./easy-5x5-5-star-C3-right-key.svg\n",
     ),
     (
-      "--level easy --seed 701 --star D2 --hand both",
-      "star on D2: 8 moves, was 16\n./easy-5x5-701-star-D2-both-right-sheet.svg\n./easy-5x5-701-star-D2-both-right-key.svg\n./easy-5x5-701-star-D2-both-left-sheet.svg\n./easy-5x5-701-star-D2-both-left-key.svg\n",
+      "--level easy --seed 701 --star D2 --hand both --die-size 19",
+      "star on D2: 8 moves, was 16\n./easy-5x5-701-star-D2-both-right-sheet-19mm.svg\n./easy-5x5-701-star-D2-both-right-key.svg\n./easy-5x5-701-star-D2-both-left-sheet-19mm.svg\n./easy-5x5-701-star-D2-both-left-key.svg\n",
     ),
   )
 

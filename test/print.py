@@ -42,7 +42,7 @@ def pictures(pdf):
 command = [os.environ["PROGRAM"], "--pack", "9,0,0", "--seed", "7", "--die-size", "32"]
 subprocess.run(command, check=True, capture_output=True)
 
-for kind, heights in {"sheets": [254] * 9, "hints": [248, 248, 62], "keys": [254] * 9}.items():
+for kind, heights in {"sheets-32mm": [254] * 9, "hints": [248, 248, 62], "keys": [254] * 9}.items():
     for paper, (paper_width, paper_height) in PAPERS.items():
         pdf = printed(f"pack-9-0-0-7-right-{kind}.html", paper)
         boxes = re.findall(rb"/MediaBox \[0 0 (\S+) (\S+)\]", pdf)
