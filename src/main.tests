@@ -1,7 +1,7 @@
 // These tests run the real main on a simulated machine.
 import server/scenarios { CommandResult, main_host, read_file, run_command, write_file }
 import ./answer { expect_hints_help, expect_key_solves }
-import ./layout { expect_printable }
+import ./layout { expect_heads_show, expect_marks_show, expect_printable, map_in }
 import ./picture { shapes_in }
 import ./player { faces_of }
 import ./printed { printed }
@@ -561,4 +561,14 @@ test "whatever the dice's sizes, saving for one changes no file that was saved f
       expect kept.count((_, page) => page.contains("a die of {size} mm")) == dice
     }
   })
+}
+
+test "hard seed 7's key shows every arrow's head" with scenarios {
+  set_time_limit(120s)
+  with_tool(() => expect_heads_show(map_in(shapes_in(all_pages("-l hard -s 7")[1]))))
+}
+
+test "hard seed 1's key shows every star, where a star on A3 crowds its squares" with scenarios {
+  set_time_limit(120s)
+  with_tool(() => expect_marks_show(map_in(shapes_in(all_pages("-l hard -s 1 --star A3")[1]))))
 }

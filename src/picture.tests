@@ -78,6 +78,7 @@ pub data Shape {
   corners: List<Point>,  // for a circle or a text, those of a box around it
   bounds: Bounds,
   center: Point,
+  edge: F64,  // how far its stroke reaches beyond its outline
   text: Text,
 }
 
@@ -95,6 +96,57 @@ pub fn Shape.covers(self, point: Point) -> Bool {
 pub fn Shape.corner(self, index: Int) -> Point { @corners[index.floor_mod(@corners.size)] }
 
 pub fn Shape.has_corner(self, point: Point) -> Bool { @corners.any(corner => corner.is_at(point)) }
+
+// Whether this shape or its stroke paints any of a polygon. One that only touches it doesn't.
+pub fn Shape.paints_on(self, polygon: [Point]) -> Bool {
+  Bounds { left, top, right, bottom } = @bounds
+  reach = Bounds {
+    left: left - @edge,
+    top: top - @edge,
+    right: right + @edge,
+    bottom: bottom + @edge,
+  }
+
+  if not reach.overlaps(bounds_of(polygon)) { return false }
+  if @kind is :circle {
+    return distance_from(polygon, @center) < right - @center.x + @edge - precision
+  }
+
+  margin = max(@edge - precision, precision)
+  outlines_cross(@corners, polygon)
+    or @corners.any(corner => distance_from(polygon, corner) < margin)
+    or polygon.any(corner => distance_from(@corners, corner) < margin)
+}
+
+fn sides_of(polygon: [Point]) -> List<(Point, Point)> {
+  List.filled_by(polygon.size, i => (polygon[i], polygon[(i + 1) % polygon.size]))
+}
+
+fn outlines_cross(first: [Point], second: [Point]) -> Bool {
+  sides_of(first).any(
+    ((a, b)) => sides_of(second).any(
+      ((c, d)) => turning(a, b, c) * turning(a, b, d) < 0.0
+        and turning(c, d, a) * turning(c, d, b) < 0.0
+    )
+  )
+}
+
+// It's 0 for a point inside, which has an odd number of sides to its right.
+fn distance_from(polygon: [Point], point: Point) -> F64 {
+  sides = sides_of(polygon)
+  to_the_right = sides.count(
+    ((a, b)) => (a.y > point.y) != (b.y > point.y) and (turning(a, b, point) > 0.0) == (b.y > a.y)
+  )
+  if to_the_right % 2 == 1 { return 0.0 }
+  sides.map(((a, b)) => point.distance_to(nearest_between(a, b, point))).min()
+    else panic("no sides")
+}
+
+fn nearest_between(a: Point, b: Point, point: Point) -> Point {
+  (dx, dy) = (b.x - a.x, b.y - a.y)
+  along = (((point.x - a.x) * dx + (point.y - a.y) * dy) / (dx * dx + dy * dy)).clamp(0.0, 1.0)
+  Point { x: a.x + along * dx, y: a.y + along * dy }
+}
 
 // Returns the shapes in the order that they're painted.
 pub fn shapes_in(svg: Str) -> List<Shape> {
@@ -139,7 +191,9 @@ fn Group.shape(self, kind: Kind, attributes: Map<Text, Text>, text: Str) -> Shap
 
   bounds = bounds_of(corners)
   center = Point { x: (bounds.left + bounds.right) / 2.0, y: (bounds.top + bounds.bottom) / 2.0 }
-  Shape { kind, class: @class, attributes, corners, bounds, center, text }
+  half_stroke = Point { x: number(attributes, "stroke-width") / 2.0, y: 0.0 }
+  edge = @on_page(half_stroke).distance_to(@on_page(Point { x: 0.0, y: 0.0 }))
+  Shape { kind, class: @class, attributes, corners, bounds, center, edge, text }
 }
 
 fn Group.on_page(self, point: Point) -> Point {
@@ -261,4 +315,19 @@ test "transforms apply from the inside out, and end with their group" {
   expect turned.corners[1].is_at(Point { x: 100.0, y: 20.0 })
   expect turned.corners[2].is_at(Point { x: 102.0, y: 30.0 })
   expect plain.bounds == Bounds { left: 2.0, top: 3.0, right: 4.0, bottom: 5.0 }
+}
+
+test "a shape paints on what it crosses, holds, lies in, or reaches with its stroke" {
+  (svg, is_painted) = each(
+    ("<rect x='-5' y='4' width='20' height='2'/>", true),
+    ("<rect x='-5' y='-5' width='20' height='20'/>", true),
+    ("<rect x='4' y='4' width='2' height='2'/>", true),
+    ("<rect x='12' width='2' height='2' stroke-width='3'/>", false),
+    ("<rect x='6' width='2' height='2' stroke-width='3' transform='scale(2)'/>", true),
+    ("<circle cx='14' cy='14' r='5'/>", false),
+    ("<circle cx='14' cy='14' r='5' stroke-width='2'/>", true),
+    ("<path d='M-5 -5H15V15H12V-2H-5Z'/>", false),
+  )
+
+  expect shapes_in(svg)[0].paints_on(box(0.0, 0.0, 10.0, 10.0)) == is_painted
 }

@@ -128,13 +128,18 @@ pub fn Grid.square_at(self, point: Point) -> (Int, Int) {
   (index % @side, index / @side)
 }
 
+// Returns the squares' numbers and stars.
+pub fn marks_in(shapes: [Shape]) -> List<Shape> {
+  shapes.filter(
+    shape => shape.class == "star" or shape.class == "square" and shape.text.to_int() is not none
+  )
+}
+
 // Reads the board, and the first die that's pictured as the one to start with.
 pub fn game_in(page: Str) -> Game {
   shapes = shapes_in(page)
   grid = grid_in(shapes)
-  marks = shapes.filter(
-    shape => shape.class == "star" or shape.class == "square" and shape.text.to_int() is not none
-  )
+  marks = marks_in(shapes)
   numbers = grid.cells.map(cell => {
     mark = only(shapes_on(cell, marks))
     if mark.class == "star" { 0 } else { number(mark.text) }
@@ -174,7 +179,7 @@ pub fn spots_in(shapes: [Shape]) -> List<Shape> {
   List.filled_by(discs.size, i => only(discs.filter(disc => disc.covers(text_at(parts, "{i}")))))
 }
 
-pub data Arrow { tail: Point, tip: Point, color: Text }
+pub data Arrow { tail: Point, tip: Point, head: [Point; 3], color: Text }
 
 // An arrow has seven corners, and its tip is the one about which the others pair up.
 pub fn arrows_in(shapes: [Shape]) -> List<Arrow> {
@@ -186,7 +191,8 @@ pub fn arrows_in(shapes: [Shape]) -> List<Arrow> {
 
     (a, b) = (shape.corner(tip + 3), shape.corner(tip + 4))
     tail = Point { x: (a.x + b.x) / 2.0, y: (a.y + b.y) / 2.0 }
-    Arrow { tail, tip: shape.corner(tip), color: shape.attributes["fill"] }
+    head = [shape.corner(tip - 1), shape.corner(tip), shape.corner(tip + 1)]
+    Arrow { tail, tip: shape.corner(tip), head, color: shape.attributes["fill"] }
   })
 }
 
