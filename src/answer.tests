@@ -1,4 +1,5 @@
 // Checks a key and its hints against their sheet, from the pages alone.
+import ./layout { expect_clear_map }
 import ./picture { Shape, shapes_in }
 import ./player { Game, Turn }
 import ./reader {
@@ -23,6 +24,7 @@ pub fn expect_key_solves(sheet: Str, key: Str) {
 
   expect_tiles_follow(squares, tiles)
   expect_map_follows(squares, shapes)
+  expect_clear_map(shapes)
   expect_true_legend(game, squares, shapes)
   expect_true_promise(game, texts_of(on_sheet).join(" "))
 }
