@@ -46,7 +46,9 @@
   one, the key says nothing of coming back.
 - Every starred easy sheet says "You may have to come back", whether or not its star opens a way
   with no revisit. All other sheets say "You'll have to come back".
-- A key's spots get smaller on a square with more than four visits, so that they stay apart.
+- A square's spots run from its top left to its bottom right. The visits that come from above or
+  from the left are first, and otherwise they're in the route's order. The spots and their arrows'
+  heads are smaller on a square with three visits or more, so that they stay apart.
 - Every sheet has the key's column letters and row numbers.
 - `--hand left` gives a different maze from `--hand right`, and not a mirror image. `--hand both`
   gives the right-handed maze and its twin, which has every 3 and 4 exchanged. Those pages name

@@ -9,7 +9,9 @@ A single maze is saved as two SVG pages, which fit on A4 or Letter:
 - **The sheet** has the board with its columns and rows named, the rules, how to set the die down,
   and which of the two mirror-image dice it needs. Printed at 100%, a square is as wide as the die.
 - **The key** has a shortest route, with a separate spot for each visit to a square, and a picture
-  of the die after every move.
+  of the die after every move. Lines may cross, but no arrow hides a square's number or star. Every
+  arrow's head shows whole, unless the route is on some square more than three times, which only
+  `--star` can cause.
 
 A pack for a class or club is saved as three HTML booklets, to print from a browser at 100%:
 
@@ -111,6 +113,8 @@ These are checked in the same way, but before any star is added, so a starred ma
   square to come back to. The tests work out where each shape lands on the page, read the board,
   dice, spots, arrows and tiles from that, and play the key against its sheet by the model. They do
   so for the files that the command saves too.
+- That nothing on a key's map hides a number, a star or a spot, or, with up to three visits to a
+  square, an arrow's head.
 - That a sheet or a key says that you have to come back to a square only when that's true.
 - That a starred maze's files never have the name of the plain maze's, or of those with another
   star, and that the line about the star has the right lengths.

@@ -71,13 +71,13 @@ fn expect_map_follows(squares: [(Int, Int)], shapes: [Shape]) {
   spots = spots_in(shapes)
   expect spots.map(spot => grid.square_at(spot.center)) == squares
 
-  // One arrow leaves each spot but the last, and its tip touches the next.
+  // One arrow leaves each spot but the last, and its tip touches the next one's rim.
   arrows = arrows_in(shapes.filter(shape => shape.center.y < grid.bounds.bottom))
   expect arrows.size == spots.size - 1
   var leg: List<(Int, Int)> = [squares[0]]
   for i in 1..spots.size {
     arrow = only(arrows.filter(arrow => arrow.tail.is_at(spots[i - 1].center)))
-    radius = spots[i].bounds.right - spots[i].center.x
+    radius = spots[i].bounds.right - spots[i].center.x + spots[i].edge
     expect (arrow.tip.distance_to(spots[i].center) - radius).abs() < radius / 20.0
     expect arrow.tail.distance_to(arrow.tip) < arrow.tail.distance_to(spots[i].center)
     expect arrow.color == spots[i].attributes["fill"]

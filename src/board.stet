@@ -28,10 +28,12 @@ pub fn draw(maze: Maze) -> Html {
   "{parts}{frame(maze)}"
 }
 
-// The board as a backdrop for a route, with its marks in the corners and its rows and columns
-// named.
-pub fn draw_faintly(maze: Maze) -> Html {
-  var parts = List<Html>()
+const faint_ground = "#f7f8fa"
+
+// The board as a backdrop for a route, with its rows and columns named. Its marks are in the
+// corners, and are painted last so that the route can't hide one.
+pub fn draw_faintly(maze: Maze, route: Html) -> Html {
+  var parts = List<Html>(), marks = List<Html>()
   for place in maze.places() {
     square = maze.rows[place.row][place.column]
     word: Html = if place == maze.start.place {
@@ -42,7 +44,8 @@ pub fn draw_faintly(maze: Maze) -> Html {
       ""
     }
 
-    parts.push(cell(place, "#f7f8fa", "{mark(square, 88, 12, 20)}{word}"))
+    parts.push(cell(place, faint_ground, word))
+    marks.push(corner_mark(place, square))
   }
 
   for i in 0..maze.side() {
@@ -50,7 +53,7 @@ pub fn draw_faintly(maze: Maze) -> Html {
     parts.push(coordinate(-16, 100 * i + 57, row_name(i)))
   }
 
-  "{parts}{frame(maze)}"
+  "{parts}{frame(maze)}{route}{marks}"
 }
 
 // Returns a name such as C4.
@@ -61,6 +64,14 @@ pub fn row_name(row: Int) -> Text { "{row + 1}" }
 
 fn coordinate(x: Int, y: Int, name: Str) -> Html {
   "<text x='{x}' y='{y}' font-size='20' text-anchor='middle' fill='{faint_ink}'>{name}</text>"
+}
+
+// It has a patch of ground to itself, for a crowded square's lines to pass under.
+fn corner_mark(place: Place, square: Square) -> Html {
+  """
+    <g class="mark" transform="translate({100 * place.column} {100 * place.row})"><rect x="78" y="3" width="19" height="19" fill="{faint_ground}"/>{mark(square, 88, 12, 20)}</g>
+
+    """
 }
 
 fn corner_caption(word: Str, color: Str) -> Html {

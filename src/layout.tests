@@ -29,7 +29,7 @@ pub fn expect_printable(page: Str) {
 
   // Nothing but the board's own marks and the route is written on the board.
   written = shapes.filter(shape => shape.kind is :text and panels[0].overlaps(shape.bounds))
-  expect written.all(shape => shape.class == "square" or shape.class == "spot")
+  expect written.all(shape => shape.class is "square" | "mark" | "spot")
   expect not dice_bounds(shapes).any(die => panels[0].overlaps(die))
 }
 
@@ -71,8 +71,9 @@ pub fn map_in(page: [Shape]) -> List<Shape> {
 // Even a line that's under a number would blur it, so each mark has to be alone on its ground.
 pub fn expect_marks_show(shapes: [Shape]) {
   for mark in marks_in(shapes) {
-    ground = shapes.find_last_where(shape => shape.kind is :rect and shape.bounds.holds(mark.bounds))
-      else panic("off the board")
+    ground = shapes.find_last_where(
+      shape => shape.kind is :rect and shape.bounds.holds(mark.bounds)
+    ) else panic("off the board")
     expect shapes[ground + 1..].filter(shape => shape.paints_on(mark.corners)) == [mark]
   }
 }

@@ -131,7 +131,8 @@ pub fn Grid.square_at(self, point: Point) -> (Int, Int) {
 // Returns the squares' numbers and stars.
 pub fn marks_in(shapes: [Shape]) -> List<Shape> {
   shapes.filter(
-    shape => shape.class == "star" or shape.class == "square" and shape.text.to_int() is not none
+    shape => shape.class == "star"
+      or shape.class is "square" | "mark" and shape.text.to_int() is not none
   )
 }
 
