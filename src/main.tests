@@ -1,8 +1,9 @@
 // These tests run the real main on a simulated machine.
 import server/scenarios { CommandResult, main_host, read_file, run_command, write_file }
 import ./answer { expect_hints_help, expect_key_solves }
+import ./font { width_in_ems }
 import ./layout { expect_heads_show, expect_marks_show, expect_printable, map_in }
-import ./picture { shapes_in }
+import ./picture { paper_of, shapes_in }
 import ./player { faces_of }
 import ./printed { printed }
 import ./reader {
@@ -571,4 +572,15 @@ test "hard seed 7's key shows every arrow's head" with scenarios {
 test "hard seed 1's key shows every star, where a star on A3 crowds its squares" with scenarios {
   set_time_limit(120s)
   with_tool(() => expect_marks_show(map_in(shapes_in(all_pages("-l hard -s 1 --star A3")[1]))))
+}
+
+test "the longest subtitle fits on every page in DejaVu Sans" with scenarios {
+  set_time_limit(120s)
+  with_tool(() => {
+    for page in all_pages("--size 10 --seed 18446744073709551615 --star J10 --hand both") {
+      subtitle = only(shapes_in(page).filter(shape => shape.text.ends_with("· star on J10")))
+      size = subtitle.attributes["font-size"].to_float() else panic("no size")
+      expect size * width_in_ems(subtitle.text, false) < paper_of(page).bounds.right
+    }
+  })
 }
