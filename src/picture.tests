@@ -1,6 +1,7 @@
 // Works out where an SVG file puts each shape, with every transform applied. It panics at a tag, a
 // transform or a path command that it doesn't know, so nothing is drawn without the tests seeing
 // it.
+import ./font { width_in_ems }
 
 pub data Point { x: F64, y: F64 }
 
@@ -244,8 +245,7 @@ fn number(attributes: Map<Text, Text>, name: Str) -> F64 {
   if attributes.get(name) is some(text) { numbers_in(text)[0] } else { 0.0 }
 }
 
-// There's no font here, so a text's size is a guess: these are Helvetica's averages, in ems.
-const letter_width = 0.45
+// A capital's height, in ems.
 const letter_height = 0.72
 
 fn outline(kind: Kind, attributes: Map<Text, Text>, text: Str) -> List<Point> {
@@ -260,7 +260,7 @@ fn outline(kind: Kind, attributes: Map<Text, Text>, text: Str) -> List<Point> {
     :path => path_corners(attributes["d"])
     :text => {
       size = number(attributes, "font-size")
-      width = letter_width * size * F64(text.char_count())
+      width = size * width_in_ems(text, attributes.get("font-weight") == "bold")
       left = match attributes.get("text-anchor") else "start" {
         "middle" => x - width / 2.0
         "end" => x - width
