@@ -49,6 +49,8 @@
 - A square's spots run from its top left to its bottom right. The visits that come from above or
   from the left are first, and otherwise they're in the route's order. The spots and their arrows'
   heads are smaller on a square with three visits or more, so that they stay apart.
+- Every subtitle fits on its page in a font as wide as DejaVu Sans. One of more than 100 characters
+  is in smaller type.
 - Every sheet has the key's column letters and row numbers.
 - `--hand left` gives a different maze from `--hand right`, and not a mirror image. `--hand both`
   gives the right-handed maze and its twin, which has every 3 and 4 exchanged. Those pages name

@@ -126,7 +126,8 @@ These are checked in the same way, but before any star is added, so a starred ma
 - That the booklets print at true size on A4 and Letter, with nothing split and no blank page. That's
   tried in Chromium, and in no other browser.
 - That a square prints at the die's size, that everything is on the page, and that the board, tiles,
-  dice and words don't overlap. The tests have no font, so they estimate how wide a text is.
+  dice and words don't overlap. The tests measure text in DejaVu Sans, which is wider than the
+  Helvetica or Arial that the pages ask for.
 - Reading the options, and refusing wrong ones, such as `--star` with `--pack` or without `--seed`.
   That a refusal gives the right reason and exit code.
 - Saving the files, including in a linked folder, and that a full disk is reported.

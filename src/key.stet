@@ -25,7 +25,7 @@ pub fn draw(caption: Caption, puzzle: Puzzle) -> Html uses nothing {
   parts = [
     caption.number_label(),
     placed(80, map_top, square, route_map.draw(puzzle.maze, steps)),
-    placed(1330, map_top + 35, 100, legend(puzzle)),
+    placed(1315, map_top + 35, 100, legend(puzzle)),
     placed(20, strip_top, 100, step_strip.draw(steps, page_width - 40, page_height - strip_top)),
   ]
 

@@ -13,6 +13,7 @@ pub table Style | size: Int | weight: Str | color: Str {
   title         | 92        | "bold"      | ink
   heading       | 42        | "bold"      | ink
   body          | 34        | "normal"    | ink
+  small         | 29        | "normal"    | ink
   note          | 29        | "normal"    | faint_ink
 }
 
@@ -46,10 +47,14 @@ pub fn placed(x: Int, y: Int, size: Int, drawing: Html) -> Html {
 
 pub fn scale(percent: Int) -> Text { (F64(percent) / 100.0).to_fixed(2) }
 
+// A longer subtitle could run off the page in a wide font, such as DejaVu Sans.
+const max_body_subtitle = 100
+
 // Returns a whole picture, with its title and subtitle drawn at the top.
 pub fn page(title: Str, subtitle: Str, height: Int, parts: [Html]) -> Html {
   middle = page_width / 2
-  top = [label(middle, 105, title, :title, :middle), label(middle, 170, subtitle, :body, :middle)]
+  style: Style = if subtitle.char_count() <= max_body_subtitle { :body } else { :small }
+  top = [label(middle, 105, title, :title, :middle), label(middle, 170, subtitle, style, :middle)]
   picture("{title}: {subtitle}", height, top[..] + parts)
 }
 
