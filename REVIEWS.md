@@ -1,5 +1,7 @@
 # Reviews
 
+The owner has settled all four questions below, and NOTES.md has the rules that came of them.
+
 ## 2027-01-09, second review, at 6259a3d: no bug found
 
 ### For the owner to decide

@@ -1,9 +1,8 @@
 // These tests run the real main on a simulated machine.
 import server/scenarios { CommandResult, main_host, read_file, run_command, write_file }
 import ./answer { expect_hints_help, expect_key_solves }
-import ./font { width_in_ems }
 import ./layout { expect_heads_show, expect_marks_show, expect_printable, map_in }
-import ./picture { paper_of, shapes_in }
+import ./picture { shapes_in }
 import ./player { faces_of }
 import ./printed { printed }
 import ./reader {
@@ -578,9 +577,8 @@ test "the longest subtitle fits on every page in DejaVu Sans" with scenarios {
   set_time_limit(120s)
   with_tool(() => {
     for page in all_pages("--size 10 --seed 18446744073709551615 --star J10 --hand both") {
-      subtitle = only(shapes_in(page).filter(shape => shape.text.ends_with("· star on J10")))
-      size = subtitle.attributes["font-size"].to_float() else panic("no size")
-      expect size * width_in_ems(subtitle.text, false) < paper_of(page).bounds.right
+      expect subtitle_of(page).ends_with("· star on J10")
+      expect_printable(page)
     }
   })
 }
