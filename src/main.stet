@@ -224,11 +224,7 @@ fn make_pack(options: Options, counts: Counts, seed: u64) -> List<Handout> uses 
   }
 
   var mazes = List<Handout>()
-  for index, level in counts.levels() {
-    invariant mazes.size == index
-
-    mazes.push(next_maze(options, level, seed, mazes))
-  }
+  for level in counts.levels() { mazes.push(next_maze(options, level, seed, mazes)) }
 
   mazes
 }
