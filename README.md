@@ -75,7 +75,6 @@ pages show them correctly is only tested, and so is that a maze is found at all.
 - A pack's maze k has the level, size, hand and seed described above, and is the maze that those
   give alone. The three booklets are made from the same mazes, and each sheet, key and strip is for
   the maze that it names.
-- No two mazes of a pack go through the same squares in the same order.
 - Nothing of a pack is printed or saved unless all its mazes are found.
 - The sheets booklet draws no key or hint strip, and drawing a sheet tries no moves.
 - The hints come after a quarter, half and three quarters of the moves, rounded down. From each, the
@@ -94,6 +93,7 @@ one is never saved: the program looks for another, or stops.
 - No way home is shorter.
 - Every way home comes back to some square, unless it's an easy maze with a star. For those, whether
   it does is worked out exactly.
+- No two mazes of a pack go through the same squares in the same order.
 
 These are checked in the same way, but before any star is added, so a starred maze may break them:
 - There's a particular square that every way home has to come back to. After a star, the key names
