@@ -1,10 +1,5 @@
 # Notes
 
-## Open questions
-- Should a save look at the sheet that it replaces? Rule 14 is kept by the files' names alone. A
-  sheet that an earlier version saved for another die has the 16 mm name, so saving that maze for
-  16 mm replaces it. Its own command makes it again, under its new name.
-
 ## Rules that must always hold
 1. I can always get the die home, and the key never shows a move that the rules forbid.
 2. There's no shorter way home than the key's.

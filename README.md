@@ -51,7 +51,8 @@ On a medium or hard maze, such a star is refused.
 
 It prints a line for each maze of a pack, or for a star a line like `star on C3: 10 moves, was 16`,
 and then the files' names. It exits with 2 for a wrong option or a star that's refused, and with 1
-if it can't find a maze, or a new route for a pack's maze, or can't save a file.
+if it can't find a maze, or a new route for a pack's maze, or can't save a file. Saving replaces a
+file of the same name, without looking at what's in it.
 
 ## How sure it is
 
