@@ -138,6 +138,7 @@ test "a wrong option is refused" with scenarios {
     ("--seed -1", "--seed is out of range"),
     ("--die-size 0", "--die-size must be 5 to 32"),
     ("--size 10 --die-size 17", "doesn't fit on a page"),
+    ("--size 10 --seed 1 --die-size 17", "doesn't fit on a page"),
     ("--level hard --die-size 23", "doesn't fit on a page"),
     ("--level tricky", "easy, medium"),
   )
@@ -158,10 +159,13 @@ test "a failure to save is reported" with scenarios {
 
 test "a key that can't be saved is reported, after its sheet" with scenarios {
   with_tool(() => {
-    write_file("out/easy-5x5-1-right-key.svg/taken", "")
-    outcome = run_command("-l easy -s 1 -o out")
+    write_file("out/easy-5x5-1-right-key.svg/taken", "kept\n")
+    outcome = run_command("--level easy --seed 1 --out out")
     expect outcome.exit_code == 1 and outcome.stdout == "out/easy-5x5-1-right-sheet.svg\n"
     expect outcome.stderr.contains("easy-5x5-1-right-key.svg")
+    expect saved_files().sorted()
+      == ["out/easy-5x5-1-right-key.svg/taken", "out/easy-5x5-1-right-sheet.svg"]
+    expect saved("out/easy-5x5-1-right-key.svg/taken") == "kept\n"
   })
 }
 
@@ -204,6 +208,12 @@ test "a pack prints its mazes, and saves three booklets for each die" with scena
       "--pack 0,0,2 --seed 0 --size 5 --hand left --out club",
       "1: hard 5x5, seed 1, 32 moves\n2: hard 5x5, seed 2, 31 moves\n",
       "club/pack-0-0-2-5x5-0",
+      "left",
+    ),
+    (
+      "--pack 0,2,0 --seed 41 --size 8 --hand left --die-size 20 --out club",
+      "1: medium 8x8, seed 4101, 40 moves\n2: medium 8x8, seed 4102, 40 moves\n",
+      "club/pack-0-2-0-8x8-41",
       "left",
     ),
     (
@@ -343,6 +353,18 @@ test "a star changes just its square, and the new key solves the new sheet" with
       (9, 9),
       "star on J10: 51 moves, was 51\n./medium-10x10-12-star-J10-left-sheet.svg\n./medium-10x10-12-star-J10-left-key.svg\n",
     ),
+    (
+      "-l easy --size 6 -s 4 --hand left --die-size 5",
+      "e3",
+      (4, 2),
+      "star on E3: 14 moves, was 18\n./easy-6x6-4-star-E3-left-sheet-5mm.svg\n./easy-6x6-4-star-E3-left-key.svg\n",
+    ),
+    (
+      "--seed 92",
+      "D2",
+      (3, 1),
+      "star on D2: 11 moves, was 29\n./medium-6x6-92-star-D2-right-sheet.svg\n./medium-6x6-92-star-D2-right-key.svg\n",
+    ),
   )
 
   with_tool(() => {
@@ -394,6 +416,7 @@ test "a wrong star is refused, and nothing is saved" with scenarios {
     ("--level easy --seed 701 --star B5", "--star names a square that's already a star"),
     ("--level easy --seed 701 --star D1", "--star can't go on HOME"),
     ("--level easy --seed 701 --star F1", "--star must name a square of this board"),
+    ("--level easy --seed 701 --star C03", "--star must name a square of this board"),
     ("--level easy --star C3", "--star needs --seed"),
     ("--pack 1,0,0 --seed 7 --star C3", "--star can't be given with --pack"),
     ("--pack 1,0,0 --star C3", "--star can't be given with --pack"),
@@ -453,6 +476,18 @@ test "a key doesn't call its own revisit unavoidable if a longer way has none" w
 test "a maze whose route is already in the pack takes its next seed" with scenarios {
   set_time_limit(120s)
   (options, mazes, name, hands) = each(
+    (
+      "--pack 5,0,0 --seed 84 --hand left",
+      """
+        1: easy 5x5, seed 8401, 15 moves
+        2: easy 5x5, seed 8402, 16 moves
+        3: easy 5x5, seed 8403, 15 moves
+        4: easy 5x5, seed 8404, 16 moves
+        5: easy 5x5, seed 8435, 16 moves
+        """,
+      "./pack-5-0-0-84",
+      "left",
+    ),
     (
       "--pack 9,0,0 --seed 12",
       """
