@@ -2,17 +2,15 @@ import cli
 import io
 import ./board
 import ./booklet
-import ./caption { Caption }
 import ./counts { Counts }
 import ./die { is_real }
 import ./die_picture
 import ./generate { NoMazeFound }
 import ./handout { Handout }
 import ./key
-import ./options { Options, follows, has_size_and_hand, is_asked_for, is_starred_as_asked }
-import ./puzzle { Puzzle }
-import ./recipe { Level, Recipe }
-import ./rules { is_same_route }
+import ./options { Options, follows, is_asked_for, is_starred_as_asked }
+import ./pack { MissingMaze }
+import ./recipe { Recipe }
 import ./sheet
 import ./star
 
@@ -78,31 +76,29 @@ fn save_pages(out: cli.File?, made: Handout, die_size: Int) {
   save(out, "{name}-key.svg", key.draw(made.caption, made.puzzle).xml())
 }
 
-type MissingMaze { number: Int }
-
 fn run_pack(options: Options, counts: Counts) {
   // The mazes are made once, and nothing is printed or saved unless they're all found.
-  claim make_pack.calls.size <= 1
-  claim before Console.print(_) { make_pack returned _ }
-  claim before io.make_folders(_) { make_pack returned _ }
-  claim before io.save(_, _) { make_pack returned _ }
+  claim pack.make.calls.size <= 1
+  claim before Console.print(_) { pack.make returned _ }
+  claim before io.make_folders(_) { pack.make returned _ }
+  claim before io.save(_, _) { pack.make returned _ }
 
   // Each set of booklets has the mazes that were asked for, or else their twins, in order.
-  claim before make_pack(asked, wanted, seed) {
+  claim before pack.make(asked, wanted, seed) {
     identical(asked, options)
       and wanted == counts
       and if options.seed is some(given) { seed == given } else { seed < 10_000 }
   }
 
   claim before save_booklets(_, _, drawn, die_size) {
-    die_size == options.die_size and any make_pack(_, _, _) returned mazes {
+    die_size == options.die_size and any pack.make(_, _, _) returned mazes {
       drawn.size == mazes.size
         and every i in 0..mazes.size { is_asked_for(drawn[i], mazes[i], options) }
     }
   }
 
   seed = options.seed else u64(Random.below(random_pack_seeds))
-  mazes = make_pack(options, counts, seed)
+  mazes = pack.make(options, counts, seed)
   if options.out is some(folder) { io.make_folders(folder.path()) }
   for index, made in mazes {
     Recipe { level, side, seed: own_seed, .. } = made.caption.recipe
@@ -117,84 +113,6 @@ fn run_pack(options: Options, counts: Counts) {
   if options.hand == :both {
     save_booklets(options.out, name, mazes.map(made => made.twin()), options.die_size)
   }
-}
-
-fn make_pack(options: Options, counts: Counts, seed: u64) -> List<Handout> uses nothing {
-  claim if succeeds {
-    result.size == counts.easy + counts.medium + counts.hard
-      and every i in 0..result.size { is_maze_k(result[i].caption, i + 1, options, counts, seed) }
-  }
-
-  // A maze passes over a seed only if that seed's route is already in the pack.
-  claim if succeeds {
-    every i in 0..result.size {
-      every skipped: u64 {
-        if is_seed_of(skipped, i + 1, seed) and skipped < result[i].caption.recipe.seed {
-          gives_repeat(Recipe { ..result[i].caption.recipe, seed: skipped }, result[..i])
-        }
-      }
-    }
-  }
-
-  // Nobody who has solved one maze has the answer to another.
-  claim if succeeds {
-    every i in 0..result.size { not repeats(result[i].puzzle, result[..i]) }
-  }
-
-  claim every handout.make(asked) failed _ {
-    fails MissingMaze(missing) and asked.number == missing.number
-  }
-
-  var mazes = List<Handout>()
-  for level in counts.levels() { mazes.push(next_maze(options, level, seed, mazes)) }
-
-  mazes
-}
-
-// A pack has at most 30 mazes, so no two of them try the same seed.
-const seed_offsets = [0, 30, 60]
-
-// Returns the next maze of a pack, from the first of its seeds that gives a new route.
-fn next_maze(options: Options, level: Level, seed: u64, earlier: [Handout]) -> Handout {
-  number = earlier.size + 1
-  for offset in seed_offsets {
-    caption = options.caption(level, 100 * seed + u64(number + offset), number)
-    made = handout.make(caption) catch NoMazeFound(_) { fail MissingMaze { number } }
-    if not earlier.any(other => other.puzzle.has_route_of(made.puzzle)) { return made }
-  }
-
-  fail MissingMaze { number }
-}
-
-spec fn is_seed_of(own_seed: Int, k: Int, pack_seed: Int) -> Bool {
-  first = 100 * pack_seed + k
-  own_seed == first or own_seed == first + 30 or own_seed == first + 60
-}
-
-spec fn gives_repeat(recipe: Recipe, earlier: [Handout]) -> Bool {
-  generate.generate(recipe) returns puzzle and repeats(puzzle, earlier)
-}
-
-spec fn repeats(puzzle: Puzzle, earlier: [Handout]) -> Bool {
-  any other in earlier { is_same_route(other.puzzle.route, puzzle.route) }
-}
-
-spec fn is_maze_k(caption: Caption, k: Int, options: Options, counts: Counts, seed: Int) -> Bool {
-  level = if k <= counts.easy {
-    Level.easy
-  } else if k <= counts.easy + counts.medium {
-    Level.medium
-  } else {
-    Level.hard
-  }
-
-  caption.number is some(number)
-    and number == k
-    and caption.recipe.level == level
-    and is_seed_of(caption.recipe.seed, k, seed)
-    and has_size_and_hand(caption.recipe, options)
-    and caption.is_paired == (options.hand == :both)
-    and caption.star is none
 }
 
 fn save_booklets(out: cli.File?, pack_name: Str, mazes: [Handout], die_size: Int) {
