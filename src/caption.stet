@@ -29,16 +29,3 @@ pub fn Caption.description(self) -> Text {
   star = if @star is some(place) { " · star on {board.name_of(place)}" } else { "" }
   "Level {level.name} · size {side} · seed {seed} · {hand.name}-handed die{pairing}{star}"
 }
-
-// What the names of a single maze's files begin with. It has the whole caption, so one maze never
-// replaces another.
-pub fn Caption.file_stem(self) -> Text {
-  Recipe { level, side, seed, .. } = @recipe
-  star = if @star is some(place) { "star-{board.name_of(place)}-" } else { "" }
-  "{level.name}-{side}x{side}-{seed}-{star}{@hand_name()}"
-}
-
-// The hand, as a file's name has it.
-pub fn Caption.hand_name(self) -> Text {
-  if @is_paired { "both-{@recipe.hand.name}" } else { @recipe.hand.name }
-}

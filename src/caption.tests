@@ -8,22 +8,6 @@ import ./recipe { Level, Side }
 import ./samples { at }
 import ./sheet
 
-test "no two stars or hands share a file's name, even where case is ignored" {
-  (recipe, maze) = printed(:easy, 10)
-  var stars: List<Place?> = [none], stems = List<Text>()
-  for place in maze.places() { stars.push(place) }
-  for star in stars {
-    for hand in Hand.all {
-      for is_paired in [false, true] {
-        caption = Caption { recipe: Recipe { ..recipe, hand }, is_paired, star }
-        stems.push(caption.file_stem().lower_ascii())
-      }
-    }
-  }
-
-  expect Set.of(stems).size == 101 * 4
-}
-
 test "the longest caption fits on both pages" {
   (recipe, maze) = printed(:medium, 10)
   caption = Caption {

@@ -3,6 +3,9 @@
 
 pub type Face = Int where 1 <= it <= 6
 
+// The width of most dice, in millimeters.
+pub const usual_die_size = 16
+
 // Rows are counted from the top of the page.
 pub table Direction | columns: Int | rows: Int {
   north             | 0            | -1

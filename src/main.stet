@@ -5,6 +5,7 @@ import ./booklet
 import ./counts { Counts }
 import ./die { is_real }
 import ./die_picture
+import ./file_names { PackId }
 import ./generate { NoMazeFound }
 import ./handout { Handout }
 import ./key
@@ -70,10 +71,9 @@ fn save_pages(out: cli.File?, made: Handout, die_size: Int) {
   // No die on either page is the mirror image of the one that they name.
   claim before die_picture.draw(die, _) { is_real(die, made.caption.recipe.hand) }
 
-  name = made.caption.file_stem()
   sheet_page = sheet.draw(made.caption, made.puzzle.maze, die_size)
-  save(out, "{name}-sheet{size_suffix(die_size)}.svg", sheet_page.xml())
-  save(out, "{name}-key.svg", key.draw(made.caption, made.puzzle).xml())
+  save(out, file_names.sheet(made.caption, die_size), sheet_page.xml())
+  save(out, file_names.key(made.caption), key.draw(made.caption, made.puzzle).xml())
 }
 
 fn run_pack(options: Options, counts: Counts) {
@@ -107,15 +107,14 @@ fn run_pack(options: Options, counts: Counts) {
     )
   }
 
-  size = if options.size is some(side) { "{side}x{side}-" } else { "" }
-  name = "pack-{counts.easy}-{counts.medium}-{counts.hard}-{size}{seed}"
-  save_booklets(options.out, name, mazes, options.die_size)
+  id = PackId { counts, side: options.size, seed }
+  save_booklets(options.out, id, mazes, options.die_size)
   if options.hand == :both {
-    save_booklets(options.out, name, mazes.map(made => made.twin()), options.die_size)
+    save_booklets(options.out, id, mazes.map(made => made.twin()), options.die_size)
   }
 }
 
-fn save_booklets(out: cli.File?, pack_name: Str, mazes: [Handout], die_size: Int) {
+fn save_booklets(out: cli.File?, id: PackId, mazes: [Handout], die_size: Int) {
   // All three are drawn from the same mazes.
   claim before booklet.sheets(drawn, size) { drawn == mazes and size == die_size }
   claim before booklet.hint_strips(drawn) { drawn == mazes }
@@ -126,16 +125,10 @@ fn save_booklets(out: cli.File?, pack_name: Str, mazes: [Handout], die_size: Int
     any made in mazes { is_real(die, made.caption.recipe.hand) }
   }
 
-  name = "{pack_name}-{mazes[0].caption.hand_name()}"
-  save(out, "{name}-sheets{size_suffix(die_size)}.html", booklet.sheets(mazes, die_size))
-  save(out, "{name}-hints.html", booklet.hint_strips(mazes))
-  save(out, "{name}-keys.html", booklet.keys(mazes))
-}
-
-// What a sheet's name ends with, so that it never replaces one for another die. The usual size
-// goes without saying.
-fn size_suffix(die_size: Int) -> Text {
-  if die_size == 16 { "" } else { "-{die_size}mm" }
+  caption = mazes[0].caption
+  save(out, file_names.sheets_booklet(id, caption, die_size), booklet.sheets(mazes, die_size))
+  save(out, file_names.hints_booklet(id, caption), booklet.hint_strips(mazes))
+  save(out, file_names.keys_booklet(id, caption), booklet.keys(mazes))
 }
 
 fn save(out: cli.File?, name: Str, page: Str) {

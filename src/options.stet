@@ -3,21 +3,21 @@ import cli
 import ./board
 import ./caption { Caption }
 import ./counts { Counts }
-import ./die { Hand }
+import ./die { Hand, usual_die_size }
 import ./handout { Handout }
 import ./recipe { Level, Recipe, Side }
 import ./sheet
 
 // Makes a maze for a real die, and saves its sheet and its key as SVG, or a pack of mazes as HTML.
 pub data Options {
-  pack: Counts?,           // how many easy, medium and hard mazes to put in booklets, with hints
-  level: Level?,           // for a single maze (default: medium)
-  size: Side?,             // squares along a side, which is 5, 6 or 7 by level
-  seed: u64?,              // the same seed and options give the same maze (default: random)
-  hand: Hands = :right,    // right if your die's 1, 2 and 3 run counterclockwise, or both for twins
-  star: Text?,             // a numbered square, such as C3, to turn into a star (needs --seed)
-  die_size: DieSize = 16,  // your die's width in millimeters
-  out: cli.File?,          // the folder to save in (default: this one)
+  pack: Counts?,  // how many easy, medium and hard mazes to put in booklets, with hints
+  level: Level?,  // for a single maze (default: medium)
+  size: Side?,  // squares along a side, which is 5, 6 or 7 by level
+  seed: u64?,  // the same seed and options give the same maze (default: random)
+  hand: Hands = :right,  // right if your die's 1, 2 and 3 run counterclockwise, or both for twins
+  star: Text?,  // a numbered square, such as C3, to turn into a star (needs --seed)
+  die_size: DieSize = usual_die_size,  // your die's width in millimeters
+  out: cli.File?,  // the folder to save in (default: this one)
 }
   where star is none or pack is none,
     "--star can't be given with --pack, since it changes one maze",
