@@ -1,3 +1,6 @@
+// Runs the command, which makes either a single maze or a pack.
+part saving
+
 import cli
 import io
 import ./board
@@ -18,6 +21,25 @@ import ./star
 // A seed that the program picks is short, since a player may have to type it from the page.
 const random_seeds = 1_000_000
 const random_pack_seeds = 10_000
+
+fn main() -> u8 {
+  options = cli.read<Options>("roll-home") catch e { return cli.report(e) }
+  run(options) catch failure {
+    return match failure {
+      NoMazeFound(_) => io.report(1, "roll-home: this seed gave no maze, so try another")
+      MissingMaze(missing) =>
+        io.report(1, "roll-home: maze {missing.number} wasn't found, so try another seed")
+      star.Refusal(refusal) => cli.report(cli.invalid("roll-home", refusal.reason))
+      io.Error(e) => io.report(1, "roll-home: {e}")
+    }
+  }
+
+  0
+}
+
+fn run(options: Options) {
+  if options.pack is some(counts) { run_pack(options, counts) } else { run_single(options) }
+}
 
 fn run_single(options: Options) {
   // One maze is made, as it was asked for, and every page is drawn from it or from its twin.
@@ -49,7 +71,7 @@ fn run_single(options: Options) {
     copy plain
   }
 
-  if options.out is some(folder) { io.make_folders(folder.path()) }
+  make_folder(options.out)
   if made.caption.star is some(place) {
     Console.print(
       "star on {board.name_of(place)}: {made.puzzle.moves()} moves, was {plain.puzzle.moves()}"
@@ -58,22 +80,6 @@ fn run_single(options: Options) {
 
   save_pages(options.out, made, options.die_size)
   if options.hand == :both { save_pages(options.out, made.twin(), options.die_size) }
-}
-
-fn save_pages(out: cli.File?, made: Handout, die_size: Int) {
-  // Both pages are drawn from one maze, and carry its caption.
-  claim before sheet.draw(named, maze, size) {
-    named == made.caption and maze == made.puzzle.maze and size == die_size
-  }
-
-  claim before key.draw(named, solved) { named == made.caption and solved == made.puzzle }
-
-  // No die on either page is the mirror image of the one that they name.
-  claim before die_picture.draw(die, _) { is_real(die, made.caption.recipe.hand) }
-
-  sheet_page = sheet.draw(made.caption, made.puzzle.maze, die_size)
-  save(out, file_names.sheet(made.caption, die_size), sheet_page.xml())
-  save(out, file_names.key(made.caption), key.draw(made.caption, made.puzzle).xml())
 }
 
 fn run_pack(options: Options, counts: Counts) {
@@ -99,7 +105,7 @@ fn run_pack(options: Options, counts: Counts) {
 
   seed = options.seed else u64(Random.below(random_pack_seeds))
   mazes = pack.make(options, counts, seed)
-  if options.out is some(folder) { io.make_folders(folder.path()) }
+  make_folder(options.out)
   for index, made in mazes {
     Recipe { level, side, seed: own_seed, .. } = made.caption.recipe
     Console.print(
@@ -112,46 +118,4 @@ fn run_pack(options: Options, counts: Counts) {
   if options.hand == :both {
     save_booklets(options.out, id, mazes.map(made => made.twin()), options.die_size)
   }
-}
-
-fn save_booklets(out: cli.File?, id: PackId, mazes: [Handout], die_size: Int) {
-  // All three are drawn from the same mazes.
-  claim before booklet.sheets(drawn, size) { drawn == mazes and size == die_size }
-  claim before booklet.hint_strips(drawn) { drawn == mazes }
-  claim before booklet.keys(drawn) { drawn == mazes }
-
-  // No die in them is the mirror image of the one that their mazes name.
-  claim before die_picture.draw(die, _) {
-    any made in mazes { is_real(die, made.caption.recipe.hand) }
-  }
-
-  caption = mazes[0].caption
-  save(out, file_names.sheets_booklet(id, caption, die_size), booklet.sheets(mazes, die_size))
-  save(out, file_names.hints_booklet(id, caption), booklet.hint_strips(mazes))
-  save(out, file_names.keys_booklet(id, caption), booklet.keys(mazes))
-}
-
-fn save(out: cli.File?, name: Str, page: Str) {
-  path: Path = if out is some(folder) { "{folder.path()}/{name}" } else { "./{name}" }
-  io.save(path, page)
-  Console.print("{path}")
-}
-
-fn run(options: Options) {
-  if options.pack is some(counts) { run_pack(options, counts) } else { run_single(options) }
-}
-
-fn main() -> u8 {
-  options = cli.read<Options>("roll-home") catch e { return cli.report(e) }
-  run(options) catch failure {
-    return match failure {
-      NoMazeFound(_) => io.report(1, "roll-home: this seed gave no maze, so try another")
-      MissingMaze(missing) =>
-        io.report(1, "roll-home: maze {missing.number} wasn't found, so try another seed")
-      star.Refusal(refusal) => cli.report(cli.invalid("roll-home", refusal.reason))
-      io.Error(e) => io.report(1, "roll-home: {e}")
-    }
-  }
-
-  0
 }
