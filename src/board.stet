@@ -1,6 +1,7 @@
 // Draws the board, in units of which a square has 100.
 import markup
 import ./maze { Maze, Place, Square }
+import ./square_names { column_name, row_name }
 import ./svg { faint_ink, ink }
 
 const start_color = "#1b7a43"
@@ -37,9 +38,9 @@ pub fn draw_faintly(maze: Maze, route: Html) -> Html {
   for place in maze.places() {
     square = maze.rows[place.row][place.column]
     word: Html = if place == maze.start.place {
-      corner_caption("START", start_color)
+      corner_word("START", start_color)
     } else if place == maze.home {
-      corner_caption("HOME", home_color)
+      corner_word("HOME", home_color)
     } else {
       ""
     }
@@ -48,21 +49,35 @@ pub fn draw_faintly(maze: Maze, route: Html) -> Html {
     marks.push(corner_mark(place, square))
   }
 
-  for i in 0..maze.side() {
-    parts.push(coordinate(100 * i + 50, -10, column_name(i)))
-    parts.push(coordinate(-16, 100 * i + 57, row_name(i)))
-  }
+  names = coordinates(
+    maze.side(),
+    100,
+    (x, name) => faint_coordinate(x, -10, name),
+    (y, name) => faint_coordinate(-16, y + 7, name),
+  )
 
-  "{parts}{frame(maze)}{route}{marks}"
+  "{parts}{names}{frame(maze)}{route}{marks}"
 }
 
-// Returns a name such as C4.
-pub fn name_of(place: Place) -> Text { column_name(place.column) + row_name(place.row) }
+// Names the columns and rows of a board whose squares are this wide. `above` draws a column's name
+// and `beside` draws a row's, given how far along the board its middle is.
+pub fn coordinates(
+  side: Int,
+  square: Int,
+  above: fn(Int, Str) -> Html,
+  beside: fn(Int, Str) -> Html,
+) -> Html {
+  var parts = List<Html>()
+  for i in 0..side {
+    middle = i * square + square / 2
+    parts.push(above(middle, column_name(i)))
+    parts.push(beside(middle, row_name(i)))
+  }
 
-pub fn column_name(column: Int) -> Text { "{Char(u8(column + 'A'))}" }
-pub fn row_name(row: Int) -> Text { "{row + 1}" }
+  "{parts}"
+}
 
-fn coordinate(x: Int, y: Int, name: Str) -> Html {
+fn faint_coordinate(x: Int, y: Int, name: Str) -> Html {
   "<text x='{x}' y='{y}' font-size='20' text-anchor='middle' fill='{faint_ink}'>{name}</text>"
 }
 
@@ -74,22 +89,22 @@ fn corner_mark(place: Place, square: Square) -> Html {
     """
 }
 
-fn corner_caption(word: Str, color: Str) -> Html {
+fn corner_word(word: Str, color: Str) -> Html {
   "<text x='6' y='93' font-size='14' font-weight='bold' fill='{color}'>{word}</text>"
 }
 
 fn contents(maze: Maze, place: Place, square: Square) -> Html {
   if place == maze.start.place {
-    "{mark(square, 50, 40, 50)}{caption("START", start_color)}"
+    "{mark(square, 50, 40, 50)}{centered_word("START", start_color)}"
   } else if place == maze.home {
     house: Html = "<path d='M24 70V36H14L50 9L86 36H76V70Z' fill='white' stroke='{home_color}' stroke-width='4'/>"
-    "{house}{mark(square, 50, 47, 44)}{caption("HOME", home_color)}"
+    "{house}{mark(square, 50, 47, 44)}{centered_word("HOME", home_color)}"
   } else {
     mark(square, 50, 50, 60)
   }
 }
 
-fn caption(word: Str, color: Str) -> Html {
+fn centered_word(word: Str, color: Str) -> Html {
   "<text x='50' y='90' font-size='20' font-weight='bold' text-anchor='middle' fill='{color}'>{word}</text>"
 }
 

@@ -1,8 +1,8 @@
 // What a page says about its maze, which is all that it takes to make that page again.
 import markup
-import ./board
 import ./maze { Place }
 import ./recipe { Recipe }
+import ./square_names { name_of }
 import ./svg
 
 // The recipe's hand is the die that the page is for. A paired page is one of the two that
@@ -26,6 +26,6 @@ pub fn Caption.promises_revisit(self) -> Bool { @star is none or @recipe.level !
 pub fn Caption.description(self) -> Text {
   Recipe { level, side, hand, seed } = @recipe
   pairing = if @is_paired { " · made with --hand both" } else { "" }
-  star = if @star is some(place) { " · star on {board.name_of(place)}" } else { "" }
+  star = if @star is some(place) { " · star on {name_of(place)}" } else { "" }
   "Level {level.name} · size {side} · seed {seed} · {hand.name}-handed die{pairing}{star}"
 }

@@ -2,11 +2,11 @@
 // that keep one maze, star or die from replacing another's pages.
 //
 // The limits in package.stet only allow *.svg and pack-*.html in the working folder.
-import ./board
 import ./caption { Caption }
 import ./counts { Counts }
 import ./die { usual_die_size }
 import ./recipe { Recipe, Side }
+import ./square_names { name_of }
 
 pub fn sheet(caption: Caption, die_size: Int) -> Text {
   "{maze_stem(caption)}-sheet{size_suffix(die_size)}.svg"
@@ -33,7 +33,7 @@ pub fn keys_booklet(pack: PackId, caption: Caption) -> Text {
 // It has all that a single maze's caption says, so one maze never replaces another.
 fn maze_stem(caption: Caption) -> Text {
   Recipe { level, side, seed, .. } = caption.recipe
-  star = if caption.star is some(place) { "star-{board.name_of(place)}-" } else { "" }
+  star = if caption.star is some(place) { "star-{name_of(place)}-" } else { "" }
   "{level.name}-{side}x{side}-{seed}-{star}{hand_name(caption)}"
 }
 

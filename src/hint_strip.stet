@@ -6,6 +6,7 @@ import ./caption { Caption }
 import ./die_picture
 import ./hints { Hint }
 import ./maze { Position }
+import ./square_names { name_of }
 import ./svg { faint_ink, label, page_width, paragraph, placed }
 
 pub const height = 620
@@ -36,7 +37,7 @@ fn one_hint(hint: Hint) -> Html {
   Position { place, die } = hint.position
   faces = ["{die.top} on top", "{die.south} facing you", "{die.east} to your right"]
   parts = [
-    label(0, 0, "After move {hint.move}: {board.name_of(place)}", :heading),
+    label(0, 0, "After move {hint.move}: {name_of(place)}", :heading),
     placed(0, 35, 125, die_picture.draw(die, board.tint(:number(die.top)))),
     paragraph(215, 95, faces, :body),
   ]

@@ -1,11 +1,11 @@
 // The page that gives the answer.
 import markup
-import ./board
 import ./caption { Caption }
 import ./die { is_real }
 import ./die_picture
 import ./puzzle { Puzzle }
 import ./route_map
+import ./square_names { name_of }
 import ./step_strip
 import ./steps { steps_of }
 import ./svg { page_width, paragraph, placed }
@@ -34,7 +34,7 @@ pub fn draw(caption: Caption, puzzle: Puzzle) -> Html uses nothing {
 
 fn legend(puzzle: Puzzle) -> Html {
   verdict: List<Text> = match puzzle.revisit {
-    :at(place) => no_way_avoids("square {board.name_of(place)}")
+    :at(place) => no_way_avoids("square {name_of(place)}")
     :somewhere => no_way_avoids("some square")
     :avoidable => ["There's no shorter way home."]
   }

@@ -3,7 +3,6 @@ part saving
 
 import cli
 import io
-import ./board
 import ./booklet
 import ./counts { Counts }
 import ./die { is_real }
@@ -16,6 +15,7 @@ import ./options { Options, follows, is_asked_for, is_starred_as_asked }
 import ./pack { MissingMaze }
 import ./recipe { Recipe }
 import ./sheet
+import ./square_names { name_of }
 import ./star
 
 // A seed that the program picks is short, since a player may have to type it from the page.
@@ -74,7 +74,7 @@ fn run_single(options: Options) {
   make_folder(options.out)
   if made.caption.star is some(place) {
     Console.print(
-      "star on {board.name_of(place)}: {made.puzzle.moves()} moves, was {plain.puzzle.moves()}"
+      "star on {name_of(place)}: {made.puzzle.moves()} moves, was {plain.puzzle.moves()}"
     )
   }
 

@@ -1,12 +1,12 @@
 // The command line, and what it asks for.
 import cli
-import ./board
 import ./caption { Caption }
 import ./counts { Counts }
 import ./die { Hand, usual_die_size }
 import ./handout { Handout }
 import ./recipe { Level, Recipe, Side }
 import ./sheet
+import ./square_names { name_of }
 
 // Makes a maze for a real die, and saves its sheet and its key as SVG, or a pack of mazes as HTML.
 pub data Options {
@@ -87,7 +87,7 @@ pub spec fn is_starred_as_asked(
   options: Options,
 ) -> Bool {
   drawn.star is some(place)
-    and board.name_of(place) == name.upper_ascii()
+    and name_of(place) == name.upper_ascii()
     and drawn.is_paired == (options.hand == :both)
     and drawn.number is none
     and (drawn.recipe == plain.recipe

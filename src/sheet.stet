@@ -46,14 +46,12 @@ pub fn draw(caption: Caption, maze: Maze, die_size: Int) -> Html uses nothing {
 // These don't scale with the board, or they'd be unreadable for a small die and run into the
 // subtitle for a large one.
 fn coordinates(side: Int, square: Int) -> Html {
-  var parts = List<Html>()
-  for i in 0..side {
-    middle = i * square + square / 2
-    parts.push(label(middle, -16, board.column_name(i), :note, :middle))
-    parts.push(label(-20, middle + 10, board.row_name(i), :note, :end))
-  }
-
-  "{parts}"
+  board.coordinates(
+    side,
+    square,
+    (x, name) => label(x, -16, name, :note, :middle),
+    (y, name) => label(-20, y + 10, name, :note, :end),
+  )
 }
 
 fn starting_die(die: Die) -> Html {

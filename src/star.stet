@@ -1,9 +1,9 @@
 // Makes a maze gentler, by turning one numbered square into a star.
-import ./board
 import ./maze { Maze, Place, adds_star }
 import ./puzzle { Puzzle, certify }
 import ./recipe { Level }
 import ./rules { needs_revisit }
+import ./square_names { name_of }
 
 pub table Refusal | reason: LogLine {
   off_board       | "--star must name a square of this board, such as C3"
@@ -14,9 +14,9 @@ pub table Refusal | reason: LogLine {
 
 // Returns the square that has this name on the sheet, in either case.
 pub fn place_named(maze: Maze, name: Str) -> Place {
-  claim if succeeds { board.name_of(result) == name.upper_ascii() }
+  claim if succeeds { name_of(result) == name.upper_ascii() }
 
-  maze.places().first_where(place => board.name_of(place) == name.upper_ascii())
+  maze.places().first_where(place => name_of(place) == name.upper_ascii())
     else fail Refusal.off_board
 }
 

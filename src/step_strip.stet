@@ -4,6 +4,7 @@ import ./board
 import ./die_picture
 import ./maze { Position }
 import ./route_map
+import ./square_names { name_of }
 import ./steps { Step }
 import ./svg { Point, faint_ink, ink, placed }
 
@@ -36,7 +37,7 @@ fn tile(step: Step) -> Html {
   """
     <rect x="3" y="3" width="94" height="{tile_height - 6}" rx="8" fill="none" stroke="{route_map.color(step)}" stroke-width="{if step.visit > 0 { 3 } else { 1 }}"/>
     {route_map.spot(Point { x: 20, y: 21 }, 14, step)}
-    <text class="place" x="92" y="27" font-size="18" font-weight="bold" text-anchor="end" fill="{ink}">{board.name_of(place)}</text>
+    <text class="place" x="92" y="27" font-size="18" font-weight="bold" text-anchor="end" fill="{ink}">{name_of(place)}</text>
     {placed(13, 41, 51, die_picture.draw(die, board.tint(:number(die.top))))}
     <text x="50" y="135" font-size="15" text-anchor="middle" fill="{faint_ink}">{remark(step)}</text>
 
