@@ -109,7 +109,7 @@ These are checked in the same way, but before any star is added, so a starred ma
   entered. A separate model of a player measures those, along with the maze's other rules, for
   twins too.
 - That a seed gives the maze that it always has. One seed is pinned for each level and size, in
-  src/printed.tests, so a change that only affects rare seeds could get past.
+  src/pinned.tests, so a change that only affects rare seeds could get past.
 - That the pages show the maze and the route that were checked, and that the key names the right
   square to come back to. The tests work out where each shape lands on the page, read the board,
   dice, spots, arrows and tiles from that, and play the key against its sheet by the model. They do

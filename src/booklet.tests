@@ -1,10 +1,10 @@
 import ./caption { Caption }
 import ./layout { expect_fits_paper, expect_printable }
-import ./printed { printed }
+import ./pinned { pinned }
 import ./reader { pages_in, strips_in, texts_in, texts_of }
 
 fn handout_of(number: Int) -> Handout {
-  handout.make(Caption { recipe: printed(:easy, 5).0, number })
+  handout.make(Caption { recipe: pinned(:easy, 5).0, number })
 }
 
 test "sheets and keys are the usual pages, with their maze's number and nothing more" {

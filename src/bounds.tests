@@ -1,8 +1,8 @@
-import ./samples { Mark, at, game_of, generated_maze, lap_maze, maze_of, turn_of }
+import ./samples { Mark, at, game_of, lap_maze, maze_of, small_maze, turn_of }
 import ./search
 
 test "the bound on length is exactly the shortest route's" (marks: [Mark; 9]) {
-  maze = generated_maze(marks)
+  maze = small_maze(marks)
   if search.shortest_route(maze) is some(route) {
     expect always_pays(maze, :everywhere, route.size)
     expect not always_pays(maze, :everywhere, route.size + 1)
@@ -42,7 +42,7 @@ test "a route's steps only count in order" {
 }
 
 test "a route has to be followed exactly when a player finds no other" (marks: [Mark; 9]) {
-  maze = generated_maze(marks)
+  maze = small_maze(marks)
   route = search.shortest_route(maze) else return
   expect always_pays(maze, :along(route), route.size)
     == game_of(maze).has_no_way_but(route.map(position => turn_of(position)))

@@ -1,7 +1,7 @@
 import ./die { Hand }
 import ./key
 import ./layout { expect_fits_paper, expect_printable }
-import ./printed { printed }
+import ./pinned { pinned }
 import ./puzzle { certify }
 import ./reader { texts_in }
 import ./recipe { Level, Side }
@@ -9,7 +9,7 @@ import ./samples { at }
 import ./sheet
 
 test "the longest caption fits on both pages" {
-  (recipe, maze) = printed(:medium, 10)
+  (recipe, maze) = pinned(:medium, 10)
   caption = Caption {
     recipe: Recipe { ..recipe, hand: :right, seed: u64.max_value() },
     is_paired: true,

@@ -1,9 +1,9 @@
 import ./die { Hand }
 import ./maze { Place }
-import ./printed { printed }
+import ./pinned { pinned }
 
 test "no two stars or hands share a file's name, even where case is ignored" {
-  (recipe, maze) = printed(:easy, 10)
+  (recipe, maze) = pinned(:easy, 10)
   var stars: List<Place?> = [none], names = List<Text>()
   for place in maze.places() { stars.push(place) }
   for star in stars {

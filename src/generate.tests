@@ -1,5 +1,5 @@
 import ./die { Hand }
-import ./printed { every_side, printed }
+import ./pinned { every_side, pinned }
 import ./recipe { Level, Side }
 import ./samples { game_of, turn_of }
 
@@ -66,14 +66,14 @@ test "any seed gives a maze that keeps the rules" (level: Level, hand: Hand, see
 }
 
 test "the other hand gives a different maze, and not a mirror image" {
-  (recipe, maze) = printed(:easy, 5)
+  (recipe, maze) = pinned(:easy, 5)
   other = generate(Recipe { ..recipe, hand: :right }).maze
   expect recipe.hand == :left
   expect other.rows != maze.rows and other.rows != maze.rows.map(row => row.reversed())
 }
 
 test "a twin has its maze's route, and keeps every rule with the other die" {
-  (recipe, maze) = printed(each(Level.all), each(every_side()))
+  (recipe, maze) = pinned(each(Level.all), each(every_side()))
   puzzle = certify(maze) else panic("refused")
   twin = puzzle.twin()
   expect twin.route.map(position => position.place) == puzzle.route.map(position => position.place)
@@ -84,8 +84,8 @@ test "a twin has its maze's route, and keeps every rule with the other die" {
   expect_keeps_rules(Recipe { ..recipe, hand: twin.hand }, twin)
 }
 
-fn expect_as_printed(level: Level) {
-  (recipe, maze) = printed(level, each(every_side()))
+fn expect_as_pinned(level: Level) {
+  (recipe, maze) = pinned(level, each(every_side()))
   puzzle = generate(recipe)
   expect puzzle.maze == maze
   expect_keeps_rules(recipe, puzzle)
@@ -93,15 +93,15 @@ fn expect_as_printed(level: Level) {
 
 test "an easy seed still gives the maze that it always has" {
   set_time_limit(120s)
-  expect_as_printed(:easy)
+  expect_as_pinned(:easy)
 }
 
 test "a medium seed still gives the maze that it always has" {
   set_time_limit(120s)
-  expect_as_printed(:medium)
+  expect_as_pinned(:medium)
 }
 
 test "a hard seed still gives the maze that it always has" {
   set_time_limit(120s)
-  expect_as_printed(:hard)
+  expect_as_pinned(:hard)
 }

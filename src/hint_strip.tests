@@ -3,7 +3,7 @@ import ./hints { hints_for }
 import ./key
 import ./layout { expect_legible }
 import ./picture { Bounds, shapes_in }
-import ./printed { every_side, printed }
+import ./pinned { every_side, pinned }
 import ./puzzle { certify }
 import ./reader { texts_of }
 import ./recipe { Level }
@@ -12,7 +12,7 @@ import ./sheet
 
 test "a strip's hints are on its key, and can be played from on its sheet" {
   set_time_limit(120s)
-  (recipe, maze) = printed(each(Level.all), each(every_side()))
+  (recipe, maze) = pinned(each(Level.all), each(every_side()))
   puzzle = certify(maze) else panic("refused")
   caption = Caption { recipe, number: 30, is_paired: true }
   shapes = shapes_in(draw(caption, hints_for(puzzle)).text())
@@ -24,7 +24,7 @@ test "a strip's hints are on its key, and can be played from on its sheet" {
 }
 
 test "a strip names its maze, says how to use it, and has nothing else but three hints" {
-  caption = Caption { recipe: printed(:easy, 6).0, number: 2 }
+  caption = Caption { recipe: pinned(:easy, 6).0, number: 2 }
   hints = hints_for(certify(lap_maze()) else panic("refused"))
   shapes = shapes_in(draw(caption, hints).text())
   expect texts_of(shapes) == [

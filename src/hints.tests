@@ -1,5 +1,5 @@
+import ./pinned { every_side, pinned }
 import ./player { Game }
-import ./printed { every_side, printed }
 import ./puzzle { certify }
 import ./recipe { Level }
 import ./samples { game_of, lap_maze, turn_of }
@@ -10,7 +10,7 @@ test "the moves are rounded down" {
 }
 
 test "from a hint, a player needs exactly the key's remaining moves" {
-  (_, maze) = printed(each(Level.all), each(every_side()))
+  (_, maze) = pinned(each(Level.all), each(every_side()))
   original = certify(maze) else panic("refused")
   for puzzle in [original, original.twin()] {
     for hint in hints_for(puzzle) {

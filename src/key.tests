@@ -2,7 +2,7 @@ import ./answer { expect_key_solves }
 import ./die { Hand }
 import ./generate { generate }
 import ./layout { expect_printable }
-import ./printed { every_side, printed }
+import ./pinned { every_side, pinned }
 import ./puzzle { certify }
 import ./reader { texts_in }
 import ./recipe { Level, Recipe }
@@ -42,7 +42,7 @@ test "someone with only the two pages gets home by the key, in the fewest moves"
 
 test "at every level and size, the key solves its sheet and can all be seen" {
   set_time_limit(120s)
-  (recipe, maze) = printed(each(Level.all), each(every_side()))
+  (recipe, maze) = pinned(each(Level.all), each(every_side()))
   page = draw(Caption { recipe }, certify(maze) else panic("refused")).xml()
   expect_key_solves(sheet.draw(Caption { recipe }, maze, 16).xml(), page)
   expect_printable(page)

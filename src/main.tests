@@ -3,8 +3,8 @@ import server/scenarios { CommandResult, main_host, read_file, run_command, writ
 import ./answer { expect_hints_help, expect_key_solves }
 import ./layout { expect_heads_show, expect_marks_show, expect_printable, map_in }
 import ./picture { shapes_in }
+import ./pinned { pinned }
 import ./player { faces_of }
-import ./printed { printed }
 import ./reader {
   Clue, clues_in, dice_in, game_in, only, pages_in, strips_in, texts_in, texts_of, tiles_in,
 }
@@ -103,9 +103,9 @@ test "a sheet's name ends with its die's size, unless that's 16 mm" with scenari
   })
 }
 
-test "each level's usual size gives the maze that was printed" with scenarios {
+test "each level's usual size gives its pinned maze" with scenarios {
   set_time_limit(120s)
-  (recipe, maze) = each(printed(:easy, 5), printed(:medium, 6), printed(:hard, 7))
+  (recipe, maze) = each(pinned(:easy, 5), pinned(:medium, 6), pinned(:hard, 7))
   with_tool(() => {
     pages = saved_pages("-l {recipe.level.name} -s {recipe.seed} --hand {recipe.hand.name}")
     expect game_in(pages[0]) == game_of(maze)

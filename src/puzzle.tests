@@ -1,5 +1,5 @@
 import ./die { Die }
-import ./samples { Mark, at, game_of, generated_maze, lap_maze, maze_of, two_loop_maze }
+import ./samples { Mark, at, game_of, lap_maze, maze_of, small_maze, two_loop_maze }
 
 test "a maze that needs a lap is certified, with its shortest route" {
   puzzle = certify(lap_maze()) else panic("refused")
@@ -21,7 +21,7 @@ test "a maze whose ways home come back to different squares is certified, with n
 test "a maze is certified if a player can finish it, and says whether they need a revisit" (
   marks: [Mark; 9],
 ) {
-  maze = generated_maze(marks)
+  maze = small_maze(marks)
   game = game_of(maze)
   found = certify(maze)
   expect (found is not none) == (game.fewest_moves() is not none)

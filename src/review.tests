@@ -1,8 +1,8 @@
 import ./bounds
 import ./die { Face }
-import ./printed { printed }
+import ./pinned { pinned }
 import ./recipe { Level }
-import ./samples { Mark, at, game_of, generated_maze, lap_maze, maze_of, turn_of }
+import ./samples { Mark, at, game_of, lap_maze, maze_of, small_maze, turn_of }
 
 test "a corridor has one way home, and nothing to think about" {
   expect review(maze_of("666 666 *14", at(2, 2))) == Review {
@@ -32,7 +32,7 @@ test "a wrong turn is measured to its end" {
 test "a maze with no way home has no review" { expect review(maze_of("2* *2", at(1, 0))) is none }
 
 test "with no bypass, every way home makes all of the route's visits" (marks: [Mark; 9]) {
-  maze = generated_maze(marks)
+  maze = small_maze(marks)
   route = search.shortest_route(maze) else return
   if review(maze)?.bypasses != 0 { return }
   for place in maze.places() {
@@ -69,13 +69,13 @@ test "a false trail that joins a later one is a bypass, even if neither gets hom
 }
 
 test "a small maze is measured as a player would find it" (marks: [Mark; 9]) {
-  expect_agrees_with_player(generated_maze(marks))
+  expect_agrees_with_player(small_maze(marks))
 }
 
 // These are the mazes that the search has to tell from good ones.
-test "so is a printed maze with any one square changed" {
+test "a pinned maze with any one square changed is measured as a player would find it" {
   set_time_limit(120s)
-  (_, maze) = printed(each(Level.all), 5)
+  (_, maze) = pinned(each(Level.all), 5)
   for place in maze.places() {
     for number in 0..=6 {
       var changed = copy maze

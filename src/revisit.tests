@@ -1,4 +1,4 @@
-import ./samples { Mark, at, game_of, generated_maze, lap_maze, maze_of, turn_of }
+import ./samples { Mark, at, game_of, lap_maze, maze_of, small_maze, turn_of }
 import ./search
 
 test "there's no way without a revisit through a maze that needs a lap" {
@@ -13,7 +13,7 @@ test "a way is found even if the shortest route has a revisit" {
 }
 
 test "finds a way exactly when a player does" (marks: [Mark; 9]) {
-  maze = generated_maze(marks)
+  maze = small_maze(marks)
   game = game_of(maze)
   found = way_without_revisit(maze)
   expect (found is not none) == game.can_finish_without_revisit()

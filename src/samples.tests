@@ -17,10 +17,11 @@ fn square_of(mark: u8) -> Square {
 
 pub fn at(column: Int, row: Int) -> Place { Place { column, row } }
 
-// A square of a generated maze. All but 1 to 6 are free, so that many mazes can be finished.
+// A square of a small maze. All but 1 to 6 are free, so that many mazes can be finished.
 pub type Mark = Int where 0 <= it <= 9
 
-pub fn generated_maze(marks: [Mark; 9]) -> Maze {
+// Returns a board of three by three, with home at its top right.
+pub fn small_maze(marks: [Mark; 9]) -> Maze {
   text = marks.map(mark => if 1 <= mark <= 6 { "{mark}" } else { "*" })
   maze_of(text.chunks(3).map(row => row.join("")).join(" "), at(2, 0))
 }

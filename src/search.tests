@@ -1,4 +1,4 @@
-import ./samples { Mark, at, generated_maze, maze_of }
+import ./samples { Mark, at, maze_of, small_maze }
 
 test "an open board is crossed in a straight line" {
   route = shortest_route(maze_of("*** *** ***", at(2, 2))) else panic("no route")
@@ -30,6 +30,6 @@ fn fewest_moves(maze: Maze) -> Int? {
 }
 
 test "finds a route as short as a plain search does" (marks: [Mark; 9]) {
-  maze = generated_maze(marks)
+  maze = small_maze(marks)
   expect shortest_route(maze).map(route => route.size - 1) == fewest_moves(maze)
 }

@@ -2,13 +2,13 @@ import ./generate { generate }
 import ./layout { expect_printable }
 import ./maze { Square }
 import ./picture { paper_of, shapes_in, turning }
+import ./pinned { every_side, pinned }
 import ./player { faces_of }
-import ./printed { every_side, printed }
-import ./recipe { Level, Recipe }
 import ./reader {
   Cube, cubes_in, dice_in, game_in, grid_in, pips_on, shapes_on, square_named, text_at, texts_in,
 }
-import ./samples { game_of, lap_maze, maze_of, at }
+import ./recipe { Level, Recipe }
+import ./samples { at, game_of, lap_maze, maze_of }
 
 const easy = Recipe { level: :easy, side: 5, hand: :right, seed: 3 }
 
@@ -57,7 +57,7 @@ test "the largest board fits on Letter paper, inside margins of half an inch" {
 
 test "with any die that fits, the same maze is printed whole, and at the die's size" {
   set_time_limit(120s)
-  (recipe, maze) = printed(:medium, each(every_side()))
+  (recipe, maze) = pinned(:medium, each(every_side()))
   for die_size in 5..=160 / recipe.side {
     page = page_of(recipe, maze, die_size)
     expect_printable(page)
@@ -68,7 +68,7 @@ test "with any die that fits, the same maze is printed whole, and at the die's s
 }
 
 test "columns are lettered and rows are numbered, as on the key" {
-  (recipe, maze) = printed(:easy, each(every_side()))
+  (recipe, maze) = pinned(:easy, each(every_side()))
   shapes = shapes_in(page_of(recipe, maze, each(5, 160 / recipe.side)))
   for i in 0..recipe.side {
     expect square_named("{"ABCDEFGHIJ"[i..i + 1]}{i + 1}", shapes) == (i, i)
@@ -78,7 +78,7 @@ test "columns are lettered and rows are numbered, as on the key" {
 // Each line of the file is what it would be on a board of only one kind of square, which has no
 // such route.
 test "nothing on the sheet depends on the route" {
-  (recipe, maze) = printed(each(Level.all), 5)
+  (recipe, maze) = pinned(each(Level.all), 5)
   lines = lines_of(recipe, maze)
   var places = maze.places().reversed()
   for i, line in lines {
@@ -117,7 +117,7 @@ test "the sheet gives the rule that the key follows, and the option for the othe
 
 test "a paired sheet names its die, and sends the mirror die to the other sheet" {
   (hand, other) = each((Hand.right, "left"), (Hand.left, "right"))
-  (recipe, maze) = printed(:medium, 10)
+  (recipe, maze) = pinned(:medium, 10)
   caption = Caption { recipe: Recipe { ..recipe, hand, seed: u64.max_value() }, is_paired: true }
   page = draw(caption, maze, 16).xml()
   words = texts_in(page).join(" ")
@@ -128,7 +128,7 @@ test "a paired sheet names its die, and sends the mirror die to the other sheet"
 }
 
 test "the start and home are the only squares with an outline, in the color of their word" {
-  (recipe, maze) = printed(:hard, 7)
+  (recipe, maze) = pinned(:hard, 7)
   shapes = shapes_in(page_of(recipe, maze, 16))
   grid = grid_in(shapes)
   outlines = shapes.filter(

@@ -1,9 +1,9 @@
+import ./pinned { every_side, pinned }
 import ./player { Game }
-import ./printed { every_side, printed }
 import ./samples { at, game_of, lap_maze, turn_of }
 
 test "a square is found by its name, in either case" {
-  (_, maze) = printed(:easy, 10)
+  (_, maze) = pinned(:easy, 10)
   letters = each("ABCDEFGHIJ", "abcdefghij")
   for column in 0..10 {
     for row in 0..10 {
@@ -14,7 +14,7 @@ test "a square is found by its name, in either case" {
 }
 
 test "only a name that's on the sheet is a square" {
-  (_, maze) = printed(:easy, 5)
+  (_, maze) = pinned(:easy, 5)
   name = each(
     "F1",
     "A6",
@@ -47,7 +47,7 @@ test "a place that's off the board is refused" {
 test "on every square, a star is refused for the player's reason, or has a shortest key" {
   set_time_limit(120s)
   level = each(Level.all)
-  (_, maze) = printed(level, each(every_side()))
+  (_, maze) = pinned(level, each(every_side()))
   plain = certify(maze) else panic("refused")
   game = game_of(maze)
   for place in maze.places() {

@@ -52,7 +52,7 @@ const entries = """
 
 pub fn every_side() -> List<Side> { [5, 6, 7, 8, 9, 10] }
 
-pub fn printed(level: Level, side: Side) -> (Recipe, Maze) {
+pub fn pinned(level: Level, side: Side) -> (Recipe, Maze) {
   entry = entries.split(';').first_where(text => text.trim().starts_with("{level.name} {side} "))
     else panic("not listed")
   words = entry.words().map(word => word.trim_suffix(","))
