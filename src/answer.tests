@@ -1,9 +1,10 @@
 // Checks a key and its hints against their sheet, from the pages alone.
+import ./helpers { only }
 import ./layout { expect_clear_map }
 import ./picture { Shape, shapes_in }
 import ./player { Game, Turn }
 import ./reader {
-  Tile, arrows_in, clues_in, game_in, grid_in, only, spots_in, square_named, texts_of, tiles_in,
+  Tile, arrows_in, clues_in, game_in, grid_in, spots_in, square_named, texts_of, tiles_in,
 }
 
 pub fn expect_key_solves(sheet: Str, key: Str) {

@@ -1,4 +1,4 @@
-import ./samples { Mark, at, game_of, lap_maze, maze_of, small_maze, turn_of }
+import ./samples { Mark, at, game_of, lap_maze, maze_of, small_maze, turns_of }
 import ./search
 
 test "the bound on length is exactly the shortest route's" (marks: [Mark; 9]) {
@@ -45,5 +45,5 @@ test "a route has to be followed exactly when a player finds no other" (marks: [
   maze = small_maze(marks)
   route = search.shortest_route(maze) else return
   expect always_pays(maze, :along(route), route.size)
-    == game_of(maze).has_no_way_but(route.map(position => turn_of(position)))
+    == game_of(maze).has_no_way_but(turns_of(route))
 }

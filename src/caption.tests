@@ -2,10 +2,9 @@ import ./die { Hand }
 import ./key
 import ./layout { expect_fits_paper, expect_printable }
 import ./pinned { pinned }
-import ./puzzle { certify }
 import ./reader { texts_in }
 import ./recipe { Level, Side }
-import ./samples { at }
+import ./samples { at, puzzle_of }
 import ./sheet
 
 test "the longest caption fits on both pages" {
@@ -16,7 +15,7 @@ test "the longest caption fits on both pages" {
     star: at(9, 9),
   }
 
-  puzzle = certify(maze) else panic("refused")
+  puzzle = puzzle_of(maze)
   for page in [sheet.draw(caption, maze, 16).xml(), key.draw(caption, puzzle).xml()] {
     expect texts_in(page).has(
       "Level medium · size 10 · seed 18446744073709551615 · right-handed die · made with --hand both · star on J10"

@@ -1,14 +1,14 @@
 import ./die { Hand }
 import ./pinned { every_side, pinned }
 import ./recipe { Level, Side }
-import ./samples { game_of, turn_of }
+import ./samples { game_of, puzzle_of, turns_of }
 
 fn expect_fair(recipe: Recipe) { expect_keeps_rules(recipe, generate(recipe)) }
 
 // The rules in NOTES.md, with its own numbers, as the plain model finds them.
 fn expect_keeps_rules(recipe: Recipe, puzzle: Puzzle) {
   game = game_of(puzzle.maze)
-  route = puzzle.route.map(position => turn_of(position))
+  route = turns_of(puzzle.route)
   expect game.is_solved_by(route) and game.fewest_moves() == puzzle.moves()
   expect not game.can_finish_without_revisit()
   expect game.has_no_way_but(route)
@@ -74,7 +74,7 @@ test "the other hand gives a different maze, and not a mirror image" {
 
 test "a twin has its maze's route, and keeps every rule with the other die" {
   (recipe, maze) = pinned(each(Level.all), each(every_side()))
-  puzzle = certify(maze) else panic("refused")
+  puzzle = puzzle_of(maze)
   twin = puzzle.twin()
   expect twin.route.map(position => position.place) == puzzle.route.map(position => position.place)
   expect game_of(twin.maze) == game_of(maze).with_3_and_4_exchanged()

@@ -4,16 +4,15 @@ import ./key
 import ./layout { expect_legible }
 import ./picture { Bounds, shapes_in }
 import ./pinned { every_side, pinned }
-import ./puzzle { certify }
 import ./reader { texts_of }
 import ./recipe { Level }
-import ./samples { lap_maze }
+import ./samples { lap_maze, puzzle_of }
 import ./sheet
 
 test "a strip's hints are on its key, and can be played from on its sheet" {
   set_time_limit(120s)
   (recipe, maze) = pinned(each(Level.all), each(every_side()))
-  puzzle = certify(maze) else panic("refused")
+  puzzle = puzzle_of(maze)
   caption = Caption { recipe, number: 30, is_paired: true }
   shapes = shapes_in(draw(caption, hints_for(puzzle)).text())
   expect_hints_help(shapes, sheet.draw(caption, maze, 16).xml(), key.draw(caption, puzzle).xml())
@@ -25,7 +24,7 @@ test "a strip's hints are on its key, and can be played from on its sheet" {
 
 test "a strip names its maze, says how to use it, and has nothing else but three hints" {
   caption = Caption { recipe: pinned(:easy, 6).0, number: 2 }
-  hints = hints_for(certify(lap_maze()) else panic("refused"))
+  hints = hints_for(puzzle_of(lap_maze()))
   shapes = shapes_in(draw(caption, hints).text())
   expect texts_of(shapes) == [
     "Maze 2",

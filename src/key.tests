@@ -3,28 +3,25 @@ import ./die { Hand }
 import ./generate { generate }
 import ./layout { expect_printable }
 import ./pinned { every_side, pinned }
-import ./puzzle { certify }
 import ./reader { texts_in }
 import ./recipe { Level, Recipe }
-import ./samples { lap_maze, two_loop_maze }
+import ./samples { easy_recipe, lap_maze, puzzle_of, two_loop_maze }
 import ./sheet
 
-const easy = Recipe { level: :easy, side: 5, hand: :right, seed: 3 }
-
 test "the key counts the moves, and names a square that has to be revisited" {
-  texts = texts_in(draw(Caption { recipe: easy }, certify(lap_maze()) else panic("refused")).xml())
+  texts = texts_in(draw(Caption { recipe: easy_recipe }, puzzle_of(lap_maze())).xml())
   expect texts.has("Home in 6 moves") and texts.has("back to square A3.")
 }
 
 test "the key names no square to come back to if each can be avoided" {
   maze = two_loop_maze()
-  page = draw(Caption { recipe: easy }, certify(maze) else panic("refused")).xml()
+  page = draw(Caption { recipe: easy_recipe }, puzzle_of(maze)).xml()
   expect texts_in(page).has("back to some square.")
-  expect_key_solves(sheet.draw(Caption { recipe: easy }, maze, 16).xml(), page)
+  expect_key_solves(sheet.draw(Caption { recipe: easy_recipe }, maze, 16).xml(), page)
 }
 
 test "the key says which visit each step is" {
-  texts = texts_in(draw(Caption { recipe: easy }, certify(lap_maze()) else panic("refused")).xml())
+  texts = texts_in(draw(Caption { recipe: easy_recipe }, puzzle_of(lap_maze())).xml())
   expect texts.filter(text => text.starts_with("visit"))
     == ["visit 1 of 2", "visit 1 of 2", "visit 2 of 2", "visit 2 of 2"]
 }
@@ -43,7 +40,7 @@ test "someone with only the two pages gets home by the key, in the fewest moves"
 test "at every level and size, the key solves its sheet and can all be seen" {
   set_time_limit(120s)
   (recipe, maze) = pinned(each(Level.all), each(every_side()))
-  page = draw(Caption { recipe }, certify(maze) else panic("refused")).xml()
+  page = draw(Caption { recipe }, puzzle_of(maze)).xml()
   expect_key_solves(sheet.draw(Caption { recipe }, maze, 16).xml(), page)
   expect_printable(page)
 }

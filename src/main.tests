@@ -1,12 +1,13 @@
 // These tests run the real main on a simulated machine.
 import server/scenarios { CommandResult, main_host, read_file, run_command, write_file }
 import ./answer { expect_hints_help, expect_key_solves }
+import ./helpers { number, only }
 import ./layout { expect_heads_show, expect_marks_show, expect_printable, map_in }
 import ./picture { shapes_in }
 import ./pinned { pinned }
 import ./player { faces_of }
 import ./reader {
-  Clue, clues_in, dice_in, game_in, only, pages_in, strips_in, texts_in, texts_of, tiles_in,
+  Clue, clues_in, dice_in, game_in, pages_in, strips_in, texts_in, texts_of, tiles_in,
 }
 import ./samples { game_of }
 
@@ -73,7 +74,7 @@ test "a maze with a random seed can be made again from its name" with scenarios 
   with_tool(() => {
     paths = run_command("-l easy").stdout.lines().map(line => line.trim_prefix("./"))
     seed = paths[0].split('-').get(2) else panic("no seed")
-    expect (seed.to_int() else panic("not a number")) < 1_000_000
+    expect number(seed) < 1_000_000
     expect run_command("-l easy -s {seed} -o again").exit_code == 0
     for path in paths { expect saved("again/{path}") == saved(path) }
   })

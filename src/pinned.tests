@@ -2,6 +2,7 @@
 // outlive the program that made them. If these have to change, their seeds will no longer give
 // their keys.
 import ./die { Die, Face, Hand }
+import ./helpers { number }
 import ./maze { Maze, Position }
 import ./recipe { Level, Recipe, Side }
 import ./samples { at, maze_of }
@@ -73,5 +74,3 @@ pub fn pinned(level: Level, side: Side) -> (Recipe, Maze) {
 
   (recipe, maze)
 }
-
-fn number(word: Str) -> Int { word.to_int() else panic("not a number") }

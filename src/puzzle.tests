@@ -1,8 +1,8 @@
 import ./die { Die }
-import ./samples { Mark, at, game_of, lap_maze, maze_of, small_maze, two_loop_maze }
+import ./samples { Mark, at, game_of, lap_maze, maze_of, puzzle_of, small_maze, two_loop_maze }
 
 test "a maze that needs a lap is certified, with its shortest route" {
-  puzzle = certify(lap_maze()) else panic("refused")
+  puzzle = puzzle_of(lap_maze())
   expect puzzle.route.map(position => position.place)
     == [at(0, 2), at(1, 2), at(1, 1), at(0, 1), at(0, 2), at(1, 2), at(2, 2)]
   expect puzzle.moves() == 6 and puzzle.hand == :right and puzzle.revisit == :at(at(0, 2))
@@ -14,7 +14,7 @@ test "a maze is refused if it can't be finished, but not if it can be without a 
 }
 
 test "a maze whose ways home come back to different squares is certified, with none named" {
-  puzzle = certify(two_loop_maze()) else panic("refused")
+  puzzle = puzzle_of(two_loop_maze())
   expect puzzle.moves() == 8 and puzzle.revisit is :somewhere
 }
 

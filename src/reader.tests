@@ -1,5 +1,6 @@
 // Reads a page back as a player would. A class may say what kind of thing a shape is, but what it
 // stands for comes only from where it's drawn.
+import ./helpers { number, only }
 import ./picture { Bounds, Point, Shape, bounds_of, precision, shapes_in }
 import ./player { Faces, Game, Turn, faces_of }
 
@@ -73,11 +74,6 @@ fn dice_among(shapes: [Shape]) -> List<Faces> {
 
 fn faces_on(cube: Cube, shapes: [Shape]) -> Faces {
   faces_of(pips_on(cube.top, shapes), pips_on(cube.front, shapes), pips_on(cube.right, shapes))
-}
-
-pub fn only<T: Copy>(items: [T]) -> T {
-  [item] = items else panic("expected one, but found {items.size}")
-  item
 }
 
 pub fn texts_in(page: Str) -> List<Text> { texts_of(shapes_in(page)) }
@@ -159,8 +155,6 @@ pub fn game_in(page: Str) -> Game {
 pub fn text_at(shapes: [Shape], text: Str) -> Point {
   only(shapes.filter(shape => shape.text == text)).center
 }
-
-fn number(text: Str) -> Int { text.to_int() else panic("not a number") }
 
 // Finds a square such as C4, by the letter that's above the map and the number that's left of it.
 pub fn square_named(name: Str, shapes: [Shape]) -> (Int, Int) {

@@ -2,7 +2,7 @@ import ./bounds
 import ./die { Face }
 import ./pinned { pinned }
 import ./recipe { Level }
-import ./samples { Mark, at, game_of, lap_maze, maze_of, small_maze, turn_of }
+import ./samples { Mark, at, game_of, lap_maze, maze_of, small_maze, turns_of }
 
 test "a corridor has one way home, and nothing to think about" {
   expect review(maze_of("666 666 *14", at(2, 2))) == Review {
@@ -44,7 +44,7 @@ fn expect_agrees_with_player(maze: Maze) {
   game = game_of(maze)
   expect review(maze)?.moves == game.fewest_moves()
   found = review(maze) else return
-  route = (search.shortest_route(maze) else panic("no route")).map(position => turn_of(position))
+  route = turns_of(search.shortest_route(maze) else panic("no route"))
   squares = route.map(turn => turn.square)
   expect found.revisits == squares.size - Set.of(squares).size
   expect found.most_visits == squares.map(square => squares.count(other => other == square)).max()
@@ -65,7 +65,7 @@ test "a false trail that joins a later one is a bypass, even if neither gets hom
   jumps = survey.links.filter(link => branches[link.to].fork > branches[link.from].fork)
   expect not jumps.is_empty() and jumps.all(link => not route.has(link.to))
   expect review(maze)?.bypasses == jumps.size
-  expect game_of(maze).has_no_way_but(route.map(index => turn_of(survey.reached[index].position)))
+  expect game_of(maze).has_no_way_but(turns_of(route.map(index => survey.reached[index].position)))
 }
 
 test "a small maze is measured as a player would find it" (marks: [Mark; 9]) {

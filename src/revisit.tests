@@ -1,4 +1,4 @@
-import ./samples { Mark, at, game_of, lap_maze, maze_of, small_maze, turn_of }
+import ./samples { Mark, at, game_of, lap_maze, maze_of, small_maze, turns_of }
 import ./search
 
 test "there's no way without a revisit through a maze that needs a lap" {
@@ -18,7 +18,7 @@ test "finds a way exactly when a player does" (marks: [Mark; 9]) {
   found = way_without_revisit(maze)
   expect (found is not none) == game.can_finish_without_revisit()
   if found is some(way) {
-    expect game.is_solved_by(way.map(position => turn_of(position)))
+    expect game.is_solved_by(turns_of(way))
     expect Set.of(way.map(position => position.place)).size == way.size
   }
 }

@@ -2,6 +2,8 @@
 import ./die { Face, upright }
 import ./maze { Maze, Place, Position, Square }
 import ./player { Game, Turn, faces_of }
+import ./puzzle { Puzzle, certify }
+import ./recipe { Recipe }
 
 // Reads rows such as "*2 36", where a star is a free square. The die starts at the bottom left,
 // with 1 on top, 2 to the south and 3 to the east.
@@ -33,11 +35,19 @@ pub fn lap_maze() -> Maze { maze_of("666 **6 **2", at(2, 2)) }
 // Every way home comes back to a square, but there's no one square that they all come back to.
 pub fn two_loop_maze() -> Maze { maze_of("*51 **2 ***", at(2, 0)) }
 
-// The same position and maze, as the plain model has them.
+// Returns a maze with its key. A test of whether a maze is refused calls certify itself.
+pub fn puzzle_of(maze: Maze) -> Puzzle { certify(maze) else panic("refused") }
+
+// For a test that needs a recipe, and doesn't mind which.
+pub const easy_recipe = Recipe { level: :easy, side: 5, hand: :right, seed: 3 }
+
+// The same position, route and maze, as the plain model has them.
 pub fn turn_of(position: Position) -> Turn {
   Position { place, die } = position
   Turn { square: (place.column, place.row), faces: faces_of(die.top, die.south, die.east) }
 }
+
+pub fn turns_of(route: [Position]) -> List<Turn> { route.map(position => turn_of(position)) }
 
 pub fn game_of(maze: Maze) -> Game {
   board = maze.rows.map(row => row.map(square => if square is :number(n) { Int(n) } else { 0 }))

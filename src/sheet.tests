@@ -8,16 +8,14 @@ import ./reader {
   Cube, cubes_in, dice_in, game_in, grid_in, pips_on, shapes_on, square_named, text_at, texts_in,
 }
 import ./recipe { Level, Recipe }
-import ./samples { at, game_of, lap_maze, maze_of }
-
-const easy = Recipe { level: :easy, side: 5, hand: :right, seed: 3 }
+import ./samples { at, easy_recipe, game_of, lap_maze, maze_of }
 
 fn page_of(recipe: Recipe, maze: Maze, die_size: Int) -> Text {
   draw(Caption { recipe }, maze, die_size).xml()
 }
 
 test "the sheet shows the maze, and its die in a picture and in words" {
-  recipe = Recipe { ..easy, hand: each(Hand.all) }
+  recipe = Recipe { ..easy_recipe, hand: each(Hand.all) }
   maze = generate(recipe).maze
   page = page_of(recipe, maze, 16)
   expect game_in(page) == game_of(maze)
@@ -29,7 +27,7 @@ test "the sheet shows the maze, and its die in a picture and in words" {
 
 test "the corner of 1, 2 and 3 is pictured and named for the hand that's needed" {
   (hand, turn) = each((Hand.right, ">counterclockwise around"), (Hand.left, ">clockwise around"))
-  page = page_of(Recipe { ..easy, hand }, lap_maze(), 16)
+  page = page_of(Recipe { ..easy_recipe, hand }, lap_maze(), 16)
   [_, corner] = dice_in(page) else panic("expected two dice")
   expect [corner.top, corner.south, corner.east].sorted() == [1, 2, 3]
   expect corner == if hand == :right { faces_of(1, 2, 3) } else { faces_of(1, 3, 2) }
@@ -38,7 +36,7 @@ test "the corner of 1, 2 and 3 is pictured and named for the hand that's needed"
 
 test "1, 2 and 3 run around the pictured corner the way that the sheet says" {
   hand = each(Hand.all)
-  shapes = shapes_in(page_of(Recipe { ..easy, hand }, lap_maze(), 16))
+  shapes = shapes_in(page_of(Recipe { ..easy_recipe, hand }, lap_maze(), 16))
   Cube { top, front, right } = cubes_in(shapes)[1]
   [one, two, three] =
     [top, front, right].sorted_by(face => pips_on(face, shapes)) else panic("expected three faces")
@@ -47,12 +45,13 @@ test "1, 2 and 3 run around the pictured corner the way that the sheet says" {
 }
 
 test "a square is as wide as the die" {
-  expect page_of(easy, lap_maze(), 19).contains("translate(645 230) scale(1.90)")
+  expect page_of(easy_recipe, lap_maze(), 19).contains("translate(645 230) scale(1.90)")
 }
 
 test "the largest board fits on Letter paper, inside margins of half an inch" {
   maze = maze_of("********** ".repeat(10), at(9, 0))
-  expect page_of(easy, maze, max_board_size / 10).contains(`width="186.0mm" height="254.0mm"`)
+  expect page_of(easy_recipe, maze, max_board_size / 10)
+    .contains(`width="186.0mm" height="254.0mm"`)
 }
 
 test "with any die that fits, the same maze is printed whole, and at the die's size" {
@@ -100,7 +99,7 @@ fn lines_of(recipe: Recipe, maze: Maze) -> List<Text> {
 }
 
 test "the words about the starting die stand by the faces that they name" {
-  shapes = shapes_in(page_of(easy, lap_maze(), 16))
+  shapes = shapes_in(page_of(easy_recipe, lap_maze(), 16))
   Cube { top, front, right } = cubes_in(shapes)[0]
   expect text_at(shapes, "1 on top").y < top.bounds.top
   expect text_at(shapes, "2 facing you").y > front.bounds.bottom
@@ -110,7 +109,7 @@ test "the words about the starting die stand by the faces that they name" {
 
 test "the sheet gives the rule that the key follows, and the option for the other hand" {
   (hand, other) = each((Hand.right, "left"), (Hand.left, "right"))
-  words = texts_in(page_of(Recipe { ..easy, hand }, lap_maze(), 16)).join(" ")
+  words = texts_in(page_of(Recipe { ..easy_recipe, hand }, lap_maze(), 16)).join(" ")
   expect words.contains("only if that number is on top before you tip it. Stars are free")
   expect words.contains("make a sheet with --hand {other}.")
 }

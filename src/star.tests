@@ -1,6 +1,6 @@
 import ./pinned { every_side, pinned }
 import ./player { Game }
-import ./samples { at, game_of, lap_maze, turn_of }
+import ./samples { at, game_of, lap_maze, puzzle_of, turns_of }
 
 test "a square is found by its name, in either case" {
   (_, maze) = pinned(:easy, 10)
@@ -36,7 +36,7 @@ test "only a name that's on the sheet is a square" {
 }
 
 test "a place that's off the board is refused" {
-  plain = certify(lap_maze()) else panic("refused")
+  plain = puzzle_of(lap_maze())
   expect add(
     plain,
     each(at(-1, 0), at(0, -1), at(3, 0), at(0, 3)),
@@ -48,7 +48,7 @@ test "on every square, a star is refused for the player's reason, or has a short
   set_time_limit(120s)
   level = each(Level.all)
   (_, maze) = pinned(level, each(every_side()))
-  plain = certify(maze) else panic("refused")
+  plain = puzzle_of(maze)
   game = game_of(maze)
   for place in maze.places() {
     gentler = game.with_star((place.column, place.row))
@@ -70,5 +70,5 @@ test "on every square, a star is refused for the player's reason, or has a short
 fn expect_solves(puzzle: Puzzle, game: Game) {
   expect game_of(puzzle.maze) == game and game.fewest_moves() == puzzle.moves()
   expect (puzzle.revisit is :avoidable) == game.can_finish_without_revisit()
-  expect game.is_solved_by(puzzle.route.map(position => turn_of(position)))
+  expect game.is_solved_by(turns_of(puzzle.route))
 }
