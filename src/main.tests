@@ -1,35 +1,21 @@
 // These tests run the real main on a simulated machine.
-import server/scenarios { CommandResult, main_host, read_file, run_command, write_file }
+import server/scenarios { CommandResult, main_host, run_command, write_file }
 import ./answer { expect_hints_help, expect_key_solves }
+import ./command {
+  expect_pack_saved, expect_refused, page_paths_in, pages_listed_in, saved, saved_files,
+  saved_pages, sheet_and_key,
+}
 import ./helpers { number, only }
 import ./layout { expect_heads_show, expect_marks_show, expect_printable, map_in }
 import ./picture { shapes_in }
 import ./pinned { pinned }
 import ./player { faces_of }
 import ./reader {
-  Clue, clues_in, dice_in, game_in, pages_in, strips_in, texts_in, texts_of, tiles_in,
+  Clue, clues_in, dice_in, game_in, pages_in, strips_in, subtitle_of, texts_in, texts_of, tiles_in,
 }
 import ./samples { game_of }
 
 fn with_tool(scene: fn()) { scenarios.run(main, autostart: false, scene) }
-
-fn saved(path: Str) -> Text { read_file(path) else panic("{path} wasn't saved") }
-
-// What the names of the sheets end with, for these options.
-fn suffix_for(options: Str) -> Text {
-  size = options.cut_text("--die-size ").1?.words().first() else "16"
-  if size == "16" { "" } else { "-{size}mm" }
-}
-
-// Runs the command, and returns its sheet and its key.
-fn saved_pages(options: Str) -> [Text; 2] {
-  outcome = run_command(options)
-  [first, second] =
-    outcome.stdout.lines().map(line => line.trim_prefix("./")) else panic("expected two files")
-  expect outcome.exit_code == 0 and second.ends_with("-key.svg")
-  expect first == second.replace("-key.svg", "-sheet{suffix_for(options)}.svg")
-  [saved(first), saved(second)]
-}
 
 test "saves a maze that can be played from its sheet" with scenarios {
   set_time_limit(120s)
@@ -50,7 +36,7 @@ test "the key that's saved solves the sheet that's saved with it" with scenarios
   set_time_limit(120s)
   options = each("-l easy", "-l medium --size 5 --hand left", "-l hard --size 5 -s 9 --die-size 32")
   with_tool(() => {
-    [sheet_page, key_page] = saved_pages(options)
+    [sheet_page, key_page] = sheet_and_key(options)
     expect_key_solves(sheet_page, key_page)
   })
 }
@@ -72,7 +58,8 @@ test "each page says all that it takes to make both again" with scenarios {
 test "a maze with a random seed can be made again from its name" with scenarios {
   set_time_limit(120s)
   with_tool(() => {
-    paths = run_command("-l easy").stdout.lines().map(line => line.trim_prefix("./"))
+    paths = page_paths_in(run_command("-l easy").stdout)
+    expect paths.size == 2
     seed = paths[0].split('-').get(2) else panic("no seed")
     expect number(seed) < 1_000_000
     expect run_command("-l easy -s {seed} -o again").exit_code == 0
@@ -88,8 +75,8 @@ test "two runs with no seed make different mazes" with scenarios {
 
 test "another die size adds a sheet, with the same maze and the same key" with scenarios {
   with_tool(() => {
-    [small, first_key] = saved_pages("-l easy -s 5")
-    [large, second_key] = saved_pages("-l easy -s 5 --die-size 32")
+    [small, first_key] = sheet_and_key("-l easy -s 5")
+    [large, second_key] = sheet_and_key("-l easy -s 5 --die-size 32")
     expect small.contains("a die of 16 mm") and large.contains("a die of 32 mm")
     expect game_in(large) == game_in(small) and second_key == first_key
     expect saved("easy-5x5-5-right-sheet.svg") == small
@@ -132,8 +119,8 @@ test "both hands give the right-handed maze, and then its twin" with scenarios {
   })
 }
 
-test "a wrong option is refused" with scenarios {
-  (arguments, message) = each(
+test "a wrong option is refused, and nothing is saved" with scenarios {
+  (options, message) = each(
     ("--size 4", "--size must be 5 to 10"),
     ("--size 11", "--size must be 5 to 10"),
     ("--seed -1", "--seed is out of range"),
@@ -144,10 +131,7 @@ test "a wrong option is refused" with scenarios {
     ("--level tricky", "easy, medium"),
   )
 
-  with_tool(() => {
-    outcome = run_command(arguments)
-    expect outcome.exit_code == 2 and outcome.stdout == "" and outcome.stderr.contains(message)
-  })
+  with_tool(() => expect_refused(options, message))
 }
 
 test "a failure to save is reported" with scenarios {
@@ -182,61 +166,42 @@ test "a full disk is reported, and leaves the pages from an earlier run whole" w
   })
 }
 
-// Returns what the command prints for a pack's files, and checks that it saved those and no others.
-fn booklets_saved(names: [Str], suffix: Str = "") -> Text {
-  kinds: List<Text> = ["sheets{suffix}", "hints", "keys"]
-  paths = names.flat_map(name => kinds.map(kind => "{name}-{kind}.html"))
-  expect saved_files().sorted() == paths.map(path => "{path.trim_prefix("./")}").sorted()
-  paths.map(path => "{path}\n").join("")
-}
-
-fn saved_files() -> List<Text> {
-  var names = List<Text>()
-  main_host().edit_disk(disk => { names = disk.files.keys() })
-  names
-}
-
 test "a pack prints its mazes, and saves three booklets for each die" with scenarios {
   set_time_limit(120s)
   (options, mazes, name, hands) = each(
     (
       "--pack 2,1,1 --seed 7",
-      "1: easy 5x5, seed 701, 16 moves\n2: easy 5x5, seed 702, 16 moves\n3: medium 6x6, seed 703, 30 moves\n4: hard 7x7, seed 704, 48 moves\n",
+      "1: easy 5x5, seed 701, 16 moves\n2: easy 5x5, seed 702, 16 moves\n3: medium 6x6, seed 703, 30 moves\n4: hard 7x7, seed 704, 48 moves",
       "./pack-2-1-1-7",
       "right",
     ),
     (
       "--pack 0,0,2 --seed 0 --size 5 --hand left --out club",
-      "1: hard 5x5, seed 1, 32 moves\n2: hard 5x5, seed 2, 31 moves\n",
+      "1: hard 5x5, seed 1, 32 moves\n2: hard 5x5, seed 2, 31 moves",
       "club/pack-0-0-2-5x5-0",
       "left",
     ),
     (
       "--pack 0,2,0 --seed 41 --size 8 --hand left --die-size 20 --out club",
-      "1: medium 8x8, seed 4101, 40 moves\n2: medium 8x8, seed 4102, 40 moves\n",
+      "1: medium 8x8, seed 4101, 40 moves\n2: medium 8x8, seed 4102, 40 moves",
       "club/pack-0-2-0-8x8-41",
       "left",
     ),
     (
       "--pack 1,1,0 --seed 7 --hand both",
-      "1: easy 5x5, seed 701, 16 moves\n2: medium 6x6, seed 702, 30 moves\n",
+      "1: easy 5x5, seed 701, 16 moves\n2: medium 6x6, seed 702, 30 moves",
       "./pack-1-1-0-7",
       "both-right both-left",
     ),
     (
       "--pack 1,0,0 --seed 999999999 --die-size 32",
-      "1: easy 5x5, seed 99999999901, 16 moves\n",
+      "1: easy 5x5, seed 99999999901, 16 moves",
       "./pack-1-0-0-999999999",
       "right",
     ),
   )
 
-  with_tool(() => {
-    outcome = run_command(options)
-    names = hands.words().map(hand => "{name}-{hand}")
-    expect outcome
-      == CommandResult { stdout: "{mazes}{booklets_saved(names, suffix_for(options))}" }
-  })
+  with_tool(() => expect_pack_saved(options, mazes, hands.words().map(hand => "{name}-{hand}")))
 }
 
 test "easy seed 701 has the hints that the owner worked out" with scenarios {
@@ -313,24 +278,10 @@ test "a wrong pack is refused, and nothing is saved" with scenarios {
   })
 }
 
-fn expect_refused(options: Str, message: Str) {
-  outcome = run_command("{options} --out club")
-  expect outcome.exit_code == 2 and outcome.stdout == "" and outcome.stderr.contains(message)
-  expect saved_files().is_empty()
-}
-
 test "the die only has to fit the boards that are in the pack" with scenarios {
   set_time_limit(120s)
   options = each("--pack 0,1,0 --die-size 26", "--pack 0,0,1 --size 5 --die-size 32")
   with_tool(() => { expect run_command("{options} -s 0").exit_code == 0 })
-}
-
-// Runs the command, and returns every page that it saved, in order.
-fn all_pages(options: Str) -> List<Text> {
-  outcome = run_command(options)
-  expect outcome.exit_code == 0
-  paths = outcome.stdout.lines().filter(line => line.ends_with(".svg"))
-  paths.map(path => saved(path.trim_prefix("./")))
 }
 
 test "a star changes just its square, and the new key solves the new sheet" with scenarios {
@@ -369,9 +320,9 @@ test "a star changes just its square, and the new key solves the new sheet" with
   )
 
   with_tool(() => {
-    plain = all_pages(options)
+    plain = saved_pages(options)
     expect run_command("{options} --star {name}") == CommandResult { stdout: printout }
-    pages = printout.lines()[1..].map(path => saved(path.trim_prefix("./")))
+    pages = pages_listed_in(printout)
     for i, page in pages {
       expect game_in(page) == game_in(plain[i]).with_star(square)
       expect subtitle_of(page) == "{subtitle_of(plain[i])} · star on {name.upper_ascii()}"
@@ -379,10 +330,6 @@ test "a star changes just its square, and the new key solves the new sheet" with
 
     for pair in pages.chunks(2) { expect_key_solves(pair[0], pair[1]) }
   })
-}
-
-fn subtitle_of(page: Str) -> Text {
-  only(texts_in(page).filter(text => text.starts_with("Level ")))
 }
 
 test "a key is true and printable when a star adds visits, or leaves no one square to come back to"
@@ -394,7 +341,7 @@ test "a key is true and printable when a star adds visits, or leaves no one squa
   )
 
   with_tool(() => {
-    [sheet_page, key_page] = all_pages(options) else panic("expected two files")
+    [sheet_page, key_page] = sheet_and_key(options)
     expect texts_in(key_page).has(words)
     expect_key_solves(sheet_page, key_page)
     expect_printable(key_page)
@@ -405,7 +352,7 @@ test "a starred maze replaces neither the plain pages nor those with another sta
   set_time_limit(120s)
   options = "-l easy -s 701 --hand {each("right", "both")}"
   with_tool(() => {
-    pages = ["", " --star C3", " --star C1"].flat_map(extra => all_pages("{options}{extra}"))
+    pages = ["", " --star C3", " --star C1"].flat_map(extra => saved_pages("{options}{extra}"))
     expect saved_files().map(path => saved(path)).sorted() == pages.sorted()
   })
 }
@@ -456,7 +403,7 @@ test "an easy maze takes a star that opens a way home with no revisit" with scen
 
   with_tool(() => {
     expect run_command(options) == CommandResult { stdout: printout }
-    pages = printout.lines()[1..].map(path => saved(path.trim_prefix("./")))
+    pages = pages_listed_in(printout)
     for pair in pages.chunks(2) {
       expect game_in(pair[0]).can_finish_without_revisit()
       expect_key_solves(pair[0], pair[1])
@@ -467,7 +414,7 @@ test "an easy maze takes a star that opens a way home with no revisit" with scen
 
 test "a key doesn't call its own revisit unavoidable if a longer way has none" with scenarios {
   with_tool(() => {
-    [sheet_page, key_page] = all_pages("-l easy -s 10 --star B3") else panic("expected two files")
+    [sheet_page, key_page] = sheet_and_key("-l easy -s 10 --star B3")
     expect game_in(sheet_page).can_finish_without_revisit()
     expect texts_in(key_page).has("visit 2 of 2")
     expect_key_solves(sheet_page, key_page)
@@ -529,11 +476,10 @@ test "a maze whose route is already in the pack takes its next seed" with scenar
   )
 
   with_tool(() => {
-    outcome = run_command(options)
-    names = hands.words().map(hand => "{name}-{hand}")
-    expect outcome == CommandResult { stdout: "{mazes}\n{booklets_saved(names)}" }
-    for booklets in names {
-      keys = pages_in(saved("{booklets[2..]}-keys.html"))
+    stems = hands.words().map(hand => "{name}-{hand}")
+    expect_pack_saved(options, mazes, stems)
+    for stem in stems {
+      keys = pages_in(saved("{stem}-keys.html"))
       routes = keys.map(page => tiles_in(shapes_in(page)).map(tile => tile.square_name()))
       expect Set.of(routes).size == mazes.lines().size
     }
@@ -553,7 +499,7 @@ test "a maze whose seed was passed over is remade alone from the one that its pa
       expect texts.has("Maze 9") and texts.has("Level easy · size 5 · seed 1239 · right-handed die")
     }
 
-    [sheet_alone, key_alone] = saved_pages("-l easy -s 1239")
+    [sheet_alone, key_alone] = sheet_and_key("-l easy -s 1239")
     expect_key_solves(sheet_alone, keys[8])
     expect_key_solves(sheets[8], key_alone)
     expect_hints_help(strip, sheet_alone, key_alone)
@@ -582,18 +528,18 @@ test "whatever the dice's sizes, saving for one changes no file that was saved f
 
 test "hard seed 7's key shows every arrow's head" with scenarios {
   set_time_limit(120s)
-  with_tool(() => expect_heads_show(map_in(shapes_in(all_pages("-l hard -s 7")[1]))))
+  with_tool(() => expect_heads_show(map_in(shapes_in(saved_pages("-l hard -s 7")[1]))))
 }
 
 test "hard seed 1's key shows every star, where a star on A3 crowds its squares" with scenarios {
   set_time_limit(120s)
-  with_tool(() => expect_marks_show(map_in(shapes_in(all_pages("-l hard -s 1 --star A3")[1]))))
+  with_tool(() => expect_marks_show(map_in(shapes_in(saved_pages("-l hard -s 1 --star A3")[1]))))
 }
 
 test "the longest subtitle fits on every page in DejaVu Sans" with scenarios {
   set_time_limit(120s)
   with_tool(() => {
-    for page in all_pages("--size 10 --seed 18446744073709551615 --star J10 --hand both") {
+    for page in saved_pages("--size 10 --seed 18446744073709551615 --star J10 --hand both") {
       expect subtitle_of(page).ends_with("· star on J10")
       expect_printable(page)
     }

@@ -82,6 +82,10 @@ pub fn texts_of(shapes: [Shape]) -> List<Text> {
   shapes.filter(shape => shape.kind is :text).map(shape => shape.text)
 }
 
+pub fn subtitle_of(page: Str) -> Text {
+  only(texts_in(page).filter(text => text.starts_with("Level ")))
+}
+
 // Returns the shapes whose centers are on this one, itself included.
 pub fn shapes_on(ground: Shape, shapes: [Shape]) -> List<Shape> {
   shapes.filter(shape => ground.covers(shape.center))
