@@ -1,5 +1,8 @@
-// Runs the command inside a scenario, and reads back what it saved.
+// Runs the real main on a simulated machine, and reads back what it saved.
 import server/scenarios { CommandResult, main_host, read_file, run_command }
+import ./main
+
+pub fn with_tool(scene: fn()) { scenarios.run(main.main, autostart: false, scene) }
 
 // The command prints "./" before a name in the working folder, which the simulated disk leaves out.
 fn on_disk(path: Str) -> Text { path.trim_prefix("./") }

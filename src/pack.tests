@@ -1,5 +1,5 @@
 // No pack is known to repeat all three, so the earlier mazes are made to match.
-test "maze 4 takes the first of its seeds with a new route, and is missing if there's none" {
+test "a maze takes the first of its seeds with a new route, and is missing if there's none" {
   set_time_limit(120s)
   (seeds, taken): ([u64; 3], u64?) = each(
     ([701, 734, 764], 704),
