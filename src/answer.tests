@@ -100,12 +100,12 @@ fn expect_true_legend(game: Game, squares: [(Int, Int)], shapes: [Shape]) {
     return
   }
 
-  crossing = only(texts.filter_map(text => text.strip_prefix("back to ")?.strip_suffix(".")))
-  if crossing.strip_prefix("square ") is some(name) {
+  destination = only(texts.filter_map(text => text.strip_prefix("back to ")?.strip_suffix(".")))
+  if destination.strip_prefix("square ") is some(name) {
     expect not game.can_finish_without_returning_to(square_named(name, shapes))
   } else {
     // It may only leave the square unnamed if there's none to name.
-    expect crossing == "some square"
+    expect destination == "some square"
     expect squares.all(square => game.can_finish_without_returning_to(square))
   }
 }

@@ -30,7 +30,7 @@ pub fn generate(recipe: Recipe) -> Puzzle uses nothing {
   var rng = random.new(recipe.seed)
   for _ in 0..attempts {
     maze = anneal(recipe, edit rng) else continue
-    puzzle = certify(maze) else panic("a maze with revisits and no bypass failed its check")
+    puzzle = certify(maze) else panic("a maze that the search accepted failed its check")
     if not always_pays(maze, :along(puzzle.route), puzzle.route.size) {
       panic("a maze with no bypass has a second solution")
     }

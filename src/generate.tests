@@ -79,8 +79,8 @@ test "a twin has its maze's route, and keeps every rule with the other die" {
   expect twin.route.map(position => position.place) == puzzle.route.map(position => position.place)
   expect game_of(twin.maze) == game_of(maze).with_3_and_4_exchanged()
   expect twin.maze.start.die.hand() == twin.hand and twin.hand != puzzle.hand
-  :at(crossing) = twin.revisit else panic("no crossing")
-  expect not game_of(twin.maze).can_finish_without_returning_to((crossing.column, crossing.row))
+  :at(place) = twin.revisit else panic("no square to come back to")
+  expect not game_of(twin.maze).can_finish_without_returning_to((place.column, place.row))
   expect_keeps_rules(Recipe { ..recipe, hand: twin.hand }, twin)
 }
 

@@ -1,5 +1,5 @@
 // A maze with its key. Only this module can make one, and only a Puzzle is ever drawn.
-import ./bounds { always_pays, paid }
+import ./bounds { always_pays }
 import ./die { Direction, Hand, is_real }
 import ./maze { Maze, Place, Position, is_move, is_walk, is_way_home }
 import ./recipe { Recipe }
@@ -78,7 +78,8 @@ pub fn Puzzle.twin(self) -> Puzzle {
   Puzzle { maze, hand: @hand.other(), route, revisit: @revisit }
 }
 
-// Returns none if the maze can't be finished.
+// Returns none if the maze's die can't exist, or the maze can't be finished. It also does if the
+// search's route isn't legal and shortest, which only a bug could cause.
 pub fn certify(maze: Maze) -> Puzzle? {
   claim if result is some(puzzle) { puzzle.maze == maze and is_real(maze.start.die, puzzle.hand) }
   claim if result is some(puzzle) { search.shortest_route(maze) == puzzle.route }

@@ -1,5 +1,5 @@
-// What NOTES.md promises of a generated maze, in its own words and numbers, for the claims to judge
-// the code by. None of this is built.
+// What NOTES.md promises of mazes, stars and packs, in its own words and numbers, for the claims to
+// judge the code by. None of this is built.
 import ./maze { Maze, Place, Position, is_way_home, steps_followed }
 import ./recipe { Level, Recipe }
 import ./review { Review }
@@ -88,7 +88,7 @@ pub spec fn suits_level(route: [Position], recipe: Recipe) -> Bool {
     and every place: Place { visits(route, place) <= 3 }
 }
 
-// All that's promised above of a maze and its key.
+// The rules for the board and the route of a maze with no added star.
 pub spec fn keeps_rules(maze: Maze, route: [Position], recipe: Recipe) -> Bool {
   is_laid_out(maze, recipe.side)
     and is_mostly_numbered(maze, recipe.side)
