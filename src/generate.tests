@@ -5,7 +5,7 @@ import ./samples { game_of, puzzle_of, turns_of }
 
 fn expect_fair(recipe: Recipe) { expect_keeps_rules(recipe, generate(recipe)) }
 
-// The rules in NOTES.md, with its own numbers, as the plain model finds them.
+// The rules in README.md and NOTES.md, with their own numbers, as the plain model finds them.
 fn expect_keeps_rules(recipe: Recipe, puzzle: Puzzle) {
   game = game_of(puzzle.maze)
   route = turns_of(puzzle.route)

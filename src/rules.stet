@@ -1,5 +1,5 @@
-// What NOTES.md promises of mazes, stars and packs, in its own words and numbers, for the claims to
-// judge the code by. None of this is built.
+// What README.md and NOTES.md promise of mazes, stars and packs, in their own words and numbers,
+// for the claims to judge the code by. None of this is built.
 import ./maze { Maze, Place, Position, is_way_home, steps_followed }
 import ./recipe { Level, Recipe }
 import ./review { Review }
